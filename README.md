@@ -1,0 +1,3 @@
+# Blood Shelf Life Planner
+
+Simulates dated blood units moving between a center and its hospitals, to compare stocking, substitution and return policies.
