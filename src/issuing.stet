@@ -1,0 +1,72 @@
+// Chooses the unit that a patient gets.
+import ./stock { Day, Kind, Stock, Unit }
+
+// The planner's table. For each kind that a patient may need, it lists the other kinds that they
+// can be given. Nothing is inferred: if A takes B and B takes C, then A still doesn't take C.
+pub data Compatibility { substitutes: List<List<Kind>> }
+
+// When a policy lets a hospital use one kind as a substitute. It can only narrow the table.
+pub type Release = freely | near_expiry(days_left: Size) | reserved
+
+pub spec fn Compatibility.accepts(self, wanted: Kind, given: Kind) -> Bool {
+  given == wanted or (wanted < @substitutes.size and @substitutes[wanted].has(given))
+}
+
+spec fn is_released(releases: [Release], unit: Unit, today: Day) -> Bool {
+  unit.kind < releases.size and match releases[unit.kind] {
+    :freely => true
+    :near_expiry(days_left) => unit.expires <= today + days_left
+    :reserved => false
+  }
+}
+
+// What a hospital goes by on one day. `releases` has an entry for each kind.
+pub data Rules { table: read Compatibility, releases: [Release], today: Day }
+
+// Whether both the table and the policy let this patient have this unit.
+pub spec fn Rules.allow(self, wanted: Kind, unit: Unit) -> Bool {
+  unit.kind == wanted
+    or (@table.accepts(wanted, unit.kind) and is_released(@releases, unit, @today))
+}
+
+// Exact matches come before substitutes, and then the earliest expiry comes first.
+pub spec fn comes_before(a: Unit, b: Unit, wanted: Kind) -> Bool {
+  if (a.kind == wanted) == (b.kind == wanted) { a.expires < b.expires } else { a.kind == wanted }
+}
+
+// Returns the unit to issue, which is at the front of its shelf. Between substitutes that expire on
+// the same day, it takes the one that the table lists first.
+pub fn Rules.choose(self, stock: Stock, wanted: Kind) -> Unit? {
+  claim if result is some(chosen) {
+    stock.copies(chosen) > 0
+      and stock.shelves[chosen.kind].first() == chosen
+      and @allow(wanted, chosen)
+  }
+
+  // Nothing is chosen only if nothing is allowed, and nothing that's allowed is better.
+  claim every unit: Unit {
+    if stock.copies(unit) > 0 and @allow(wanted, unit) {
+      result is some(chosen) and not comes_before(unit, chosen, wanted)
+    }
+  }
+
+  if stock.shelves[wanted].first() is some(exact) { return exact }
+
+  var best: Unit? = none
+  for kind in @table.substitutes[wanted] {
+    oldest = stock.shelves[kind].first() else continue
+    if not @releases[kind].covers(oldest.expires - @today) { continue }
+    if best is some(earlier) and earlier.expires <= oldest.expires { continue }
+    best = oldest
+  }
+
+  best
+}
+
+fn Release.covers(self, days_left: Int) -> Bool {
+  match self {
+    :freely => true
+    :near_expiry(limit) => days_left <= limit
+    :reserved => false
+  }
+}
