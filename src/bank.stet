@@ -1,0 +1,176 @@
+// The state of every unit. Only this module can move one, so its claims hold whatever a policy
+// does.
+import ./issuing { Compatibility, Release, Rules, comes_before }
+import ./stock { Day, Kind, Stock, Unit, copies_in }
+
+// The center or a hospital, by its position in the scenario's list.
+pub type Site = Size
+
+pub const center: Site = 0
+
+// `due` is the first day on which the unit can arrive.
+pub data Journey { unit: Unit, from: Site, to: Site, due: Day }
+
+pub data Issue { unit: Unit, wanted: Kind, day: Day }
+
+// `site` is where the unit was stocked, or where it was going.
+pub data Discard { unit: Unit, site: Site, was_traveling: Bool }
+
+pub type Bank {
+  pub readonly today: Day,
+  pub readonly table: Compatibility,
+  pub readonly collected: List<Unit> = [],  // A unit's id is its position here.
+  pub readonly stocks: List<Stock>,
+  pub readonly traveling: List<Journey> = [],
+  pub readonly issued: List<Issue> = [],
+  pub readonly discarded: List<Discard> = [],
+}
+  // Every collected unit is in exactly one state, and there are no other units.
+  claim every unit: Unit {
+    stocked_copies(@stocks, unit)
+        + traveling_copies(@traveling, unit)
+        + @issued.count(issue => issue.unit == unit)
+        + discarded_copies(@discarded, unit)
+      == Int(@collected.get(unit.id) == unit)
+  }
+
+  // No unit has been issued after its expiry, or against the table.
+  claim every issue in @issued {
+    issue.day <= issue.unit.expires and @table.accepts(issue.wanted, issue.unit.kind)
+  }
+
+  // A unit is discarded when it has expired, and not before.
+  claim every stock in @stocks { is_in_date(stock, @today) }
+  claim every journey in @traveling { journey.unit.expires >= @today }
+  claim every discard in @discarded { discard.unit.expires < @today }
+
+spec fn stocked_copies(stocks: [Stock], unit: Unit) -> Int {
+  stocks.sum(stock => stock.copies(unit))
+}
+
+spec fn traveling_copies(journeys: [Journey], unit: Unit) -> Int {
+  journeys.count(journey => journey.unit == unit)
+}
+
+spec fn discarded_copies(discards: [Discard], unit: Unit) -> Int {
+  discards.count(discard => discard.unit == unit)
+}
+
+spec fn is_in_date(stock: Stock, today: Day) -> Bool {
+  every unit: Unit {
+    if unit.expires < today { stock.copies(unit) == 0 }
+  }
+}
+
+pub fn Bank.new(today: Day, take table: Compatibility, site_count: Size) -> Bank {
+  stocks = List.filled(site_count, Stock(table.substitutes.size))
+  Bank { today, table, stocks }
+}
+
+// Adds a new unit to the center's stock.
+pub fn Bank.collect(edit self, kind: Kind, shelf_life_days: Size) -> Unit {
+  claim result.kind == kind and result.expires == @today + shelf_life_days
+  claim @collected == old @collected + [result]
+
+  unit = Unit { id: @collected.size, kind, expires: @today + shelf_life_days }
+  @collected.push(unit)
+  @stocks[center].add(unit)
+  unit
+}
+
+// Gives a patient one unit from this site's stock, or returns none if that's a shortage.
+pub fn Bank.issue(edit self, site: Site, wanted: Kind, releases: [Release]) -> Unit? {
+  require site < @stocks.size
+  claim match result {
+    some(given) => (old @stocks)[site].copies(given) > 0
+      and @issued == old @issued + [Issue { unit: given, wanted, day: @today }]
+    none => identical(self, old self)
+  }
+
+  // The patient only goes short if nothing is allowed, and nothing that's allowed was better.
+  claim every unit: Unit {
+    rules = Rules { table: @table, releases, today: @today }
+    if (old @stocks)[site].copies(unit) > 0 and rules.allow(wanted, unit) {
+      result is some(given) and not comes_before(unit, given, wanted)
+    }
+  }
+
+  chosen = try @choose(site, wanted, releases)
+  unit = @stocks[site].remove(chosen.kind, 0)
+  @issued.push(Issue { unit, wanted, day: @today })
+  unit
+}
+
+// Returns the unit that `issue` would give.
+pub fn Bank.choose(self, site: Site, wanted: Kind, releases: [Release]) -> Unit? {
+  Rules { table: @table, releases, today: @today }.choose(@stocks[site], wanted)
+}
+
+// Starts the next day, and returns the units that expired overnight.
+pub fn Bank.next_day(edit self) -> List<Discard> {
+  claim @today == old @today + 1
+  claim @discarded == old @discarded + result
+
+  today = @today + 1
+  var discards = List<Discard>()
+  for site in 0..@stocks.size {
+    invariant every unit: Unit {
+      stocked_copies(@stocks, unit) + discarded_copies(discards, unit)
+        == stocked_copies(old @stocks, unit)
+    }
+
+    invariant every done in 0..site { is_in_date(@stocks[done], today) }
+    invariant every discard in discards { discard.unit.expires < today }
+
+    expired = @stocks[site].remove_expired(today)
+    discards.append(expired.map(unit => Discard { unit, site, was_traveling: false }))
+  }
+
+  late = @traveling.filter(journey => journey.unit.expires < today)
+  @traveling.retain(journey => journey.unit.expires >= today)
+  discards.append(late.map(journey => Discard {
+    unit: journey.unit,
+    site: journey.to,
+    was_traveling: true,
+  }))
+
+  @today = today
+  @discarded.extend(discards)
+  discards
+}
+
+// Sends off the unit that's at this position on a shelf.
+pub fn Bank.ship(edit self, from: Site, kind: Kind, at: Size, to: Site, days: Size) -> Journey {
+  claim result.from == from and result.to == to and result.due == @today + days
+  claim @traveling == old @traveling + [result]
+
+  journey = Journey { unit: @stocks[from].remove(kind, at), from, to, due: @today + days }
+  @traveling.push(journey)
+  journey
+}
+
+// Stocks the units that are due, and returns their journeys. Those whose road is closed wait.
+pub fn Bank.deliver(edit self, is_closed: [Bool]) -> List<Journey> {
+  claim every journey in result { journey.due <= @today and is_closed.get(journey.to) == false }
+  claim every journey in @traveling { journey.due > @today or is_closed.get(journey.to) == true }
+
+  var arrived = List<Journey>(), waiting = List<Journey>()
+  for at, journey in @traveling {
+    invariant every unit: Unit {
+      stocked_copies(@stocks, unit) + traveling_copies(waiting, unit)
+        == stocked_copies(old @stocks, unit) + traveling_copies(@traveling[..at], unit)
+    }
+
+    invariant every stock in @stocks { is_in_date(stock, @today) }
+
+    if journey.due > @today or is_closed[journey.to] {
+      waiting.push(journey)
+    } else {
+      @stocks[journey.to].add(journey.unit)
+      arrived.push(journey)
+    }
+  }
+
+  @traveling = waiting
+  arrived
+}
