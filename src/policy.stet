@@ -1,0 +1,111 @@
+// A policy's rules, worked out for each hospital and kind. Where rules overlap, the last one wins.
+import format
+import json { Json }
+import ./bank { Site, center }
+import ./input { Count, Invalid, Name, rounding_error }
+import ./issuing { Release }
+import ./network { Network }
+import ./season { Season, all_year }
+import ./stock { Day, Kind }
+
+pub data PolicyEntry is Json { name: Name, stock: List<StockRule> }
+
+type Names = List<Name> where it.size > 0, "can't be empty; leave it out to mean all"
+
+// What a rule applies to. A field that's left out means all of them.
+pub data Scope is Json { hospitals: Names? = none, product: Name? = none, types: Names? = none }
+
+pub data StockRule is Json {
+  scope: format.Flat<Scope>,
+  season: Season = all_year,
+  units: Count = 0,
+  days_of_demand: Count = 0,
+  min_days_left: Count = 0,
+  send: Send = :oldest,
+}
+
+pub type Send = oldest | freshest
+
+// The level that the center keeps a hospital's shelf at. Only the units that have `min_days_left`
+// count toward it.
+pub data Target {
+  season: Season = all_year,
+  units: Count,
+  min_days_left: Size = 0,
+  send: Send = :oldest,
+}
+
+pub data ShelfPlan { targets: List<Target> = [] }
+
+// The lists have an entry for each kind.
+pub data SitePlan { shelves: List<ShelfPlan>, releases: List<Release> }
+
+pub data Policy { name: Text, sites: List<SitePlan> }
+
+pub fn Policy.new(entry: PolicyEntry, network: Network) -> Policy {
+  blank = SitePlan {
+    shelves: List.filled(network.kinds.size, ShelfPlan {}),
+    releases: List.filled(network.kinds.size, Release.freely),
+  }
+
+  var policy = Policy { name: entry.name, sites: List.filled(network.sites.size, blank) }
+  place = "policy \"{entry.name}\""
+  for index, rule in entry.stock {
+    policy.add_stock_rule("{place}, stock[{index}]", rule, network)
+  }
+
+  policy
+}
+
+// A shelf that no rule covers on this day isn't stocked.
+pub fn ShelfPlan.target_on(self, day: Day) -> Target {
+  @targets.last_where(target => target.season.has(day)) else Target { units: 0 }
+}
+
+fn Policy.add_stock_rule(edit self, place: Str, rule: StockRule, network: Network) {
+  for (site, kind) in rule.scope.value.shelves(place, network) {
+    demand = network.sites[site].units_per_day(kind) * F64(rule.days_of_demand)
+    units = (demand * (1.0 - rounding_error)).ceil().to_int(0, 1_000_000)
+      else fail Invalid { place, reason: "it asks for over a million units on one shelf" }
+
+    @sites[site].shelves[kind].targets.push(Target {
+      season: rule.season,
+      units: max(units, rule.units),
+      min_days_left: rule.min_days_left,
+      send: rule.send,
+    })
+  }
+}
+
+fn Scope.shelves(self, place: Str, network: Network) -> List<(Site, Kind)> {
+  kinds = @kinds(place, network)
+  hospitals_named(place, @hospitals, network).flat_map(site => kinds.map(kind => (site, kind)))
+}
+
+fn Scope.kinds(self, place: Str, network: Network) -> List<Kind> {
+  var kinds = List.filled_by(network.kinds.size, kind => Kind(kind))
+  if @product is some(product) {
+    kinds.retain(kind => network.kinds[kind].product == product)
+    if kinds.is_empty() {
+      fail Invalid { place, reason: "there's no product \"{product}\"" }
+    }
+  }
+
+  if @types is some(names) {
+    kinds.retain(kind => names.has(network.kinds[kind].name))
+    for name in names {
+      if not kinds.any(kind => network.kinds[kind].name == name) {
+        fail Invalid { place, reason: "there's no type \"{name}\"" }
+      }
+    }
+  }
+
+  kinds
+}
+
+fn hospitals_named(place: Str, names: Names?, network: Network) -> List<Site> {
+  match names {
+    some(listed) => listed.map(name => network.hospital_named(place, name))
+    none => List.filled_by(network.sites.size, site => Site(site)).filter(site => site != center)
+  }
+}

@@ -1,0 +1,52 @@
+import ./samples { city, north, o_neg, sample }
+
+// Returns the level of each kind, at each site.
+fn levels(rules: Str, day: Day = 0) -> List<List<Count>> {
+  policy = sample("\"stock\": [{rules}]").policies[0]
+  policy.sites.map(site => site.shelves.map(shelf => shelf.target_on(day).units))
+}
+
+fn mistake(rules: Str) -> Text {
+  _ = sample(rules) catch e {
+    return match e {
+      Invalid(invalid) => "{invalid.place}: {invalid.reason}"
+      json.Error(error) => "{error.path}: {error.reason}"
+    }
+  }
+
+  "accepted"
+}
+
+test "a rule covers the hospitals, product and types that it names, and never the center" {
+  expect levels(`{"units": 1}`) == [[0, 0, 0], [1, 1, 1], [1, 1, 1], [1, 1, 1]]
+  expect levels(`{"product": "red", "units": 1}`)[city] == [1, 1, 0]
+  expect levels(`{"hospitals": ["Town"], "types": ["O+", "any"], "units": 2}`)
+    == [[0, 0, 0], [0, 0, 0], [0, 2, 2], [0, 0, 0]]
+}
+
+test "a level is the larger of the units and the days of demand, rounded up" {
+  expect levels(`{"days_of_demand": 2, "units": 3}`)[city] == [3, 6, 3]
+  expect levels(`{"days_of_demand": 4}`)[north] == [2, 0, 0]
+
+  // In binary, 0.1 * 3 * 10 is above 3.
+  expect levels(`{"days_of_demand": 10}`)[north] == [3, 0, 0]
+}
+
+test "the last rule that's in season wins" {
+  rules = `{"units": 5}, {"units": 2, "season": {"from": "01-02", "to": "01-03"}}`
+  expect [0, 1, 2, 3].map(day => levels(rules, day)[north][o_neg]) == [5, 2, 2, 5]
+}
+
+test "a stock rule with a mistake is refused" {
+  expect mistake(`"stock": [{}, {"hospitals": ["South"]}]`)
+    == `policy "trial", stock[1]: there's no hospital "South"`
+  expect mistake(`"stock": [{"product": "x"}]`)
+    == `policy "trial", stock[0]: there's no product "x"`
+  expect mistake(`"stock": [{"product": "red", "types": ["any"]}]`)
+    == `policy "trial", stock[0]: there's no type "any"`
+  expect mistake(`"stock": [{"days_of_demand": 1000000}]`)
+    == `policy "trial", stock[0]: it asks for over a million units on one shelf`
+  expect mistake(`"stock": [{"types": []}]`)
+    == "policies[0].stock[0].types: can't be empty; leave it out to mean all"
+  expect mistake(`"stock": [{"unit": 2}]`).starts_with("policies[0].stock[0].unit: ")
+}

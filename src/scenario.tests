@@ -1,0 +1,40 @@
+import ./samples { sample, sample_text }
+
+fn changed(before: Str, after: Str) -> Scenario {
+  Scenario.read(sample_text().replace(before, after))
+}
+
+test "the warm-up lasts for the longest shelf life, unless the file gives one" {
+  scenario = sample()
+  expect (scenario.warm_up_day, scenario.first_day, scenario.last_day) == (-10, 0, 59)
+  expect changed(`"days": 60`, `"days": 60, "warm_up_days": 0`).warm_up_day == 0
+}
+
+test "dates have to be on the calendar" {
+  expect changed("1970-01-01", each("0000-01-05", "9999-12-01", "9999-10-30")) fails Invalid {
+    place: "start",
+    ..,
+  }
+}
+
+test "numbers are checked as they're read" {
+  expect changed(`"days": 60`, `"days": 0`) fails json.Error { path: "days", .. }
+  expect changed(
+    `"collected_per_day": 3`,
+    each(`"collected_per_day": -1`, `"collected_per_day": 1e999`),
+  ) fails json.Error { path: "products[0].types[1].collected_per_day", .. }
+  expect changed(`"chance_per_day": 0.1`, `"chance_per_day": 10`) fails json.Error {
+    path: "closures[0].chance_per_day",
+    ..,
+  }
+}
+
+test "a closure names hospitals, and each policy has its own name" {
+  expect changed(`["North"]`, `["South"]`) fails Invalid { place: "closures[0]", .. }
+  expect sample(`"stock": []}, {"name": "trial", "stock": []`) fails Invalid {
+    place: "policies",
+    ..,
+  }
+
+  expect changed(`{"name": "trial", "stock": []}`, "") fails Invalid { place: "policies", .. }
+}
