@@ -35,8 +35,8 @@ pub DemandEntry is Json { blood_type as "type" }
 // The simulation uses these, where kinds and sites are positions in the Network's lists.
 
 pub data BloodType {
-  product: Text,
-  name: Text,
+  product: Name,
+  name: Name,
   shelf_life_days: Size,
   collected_per_day: F64,
   is_scarce: Bool = false,

@@ -1,0 +1,129 @@
+// Decides what's shipped today.
+import ./bank { Bank, Journey, Site, center }
+import ./network { Network }
+import ./policy { Policy, Send }
+import ./stock { Day, Kind, Stock }
+
+// One hospital's call for one kind. Its counts include the units that are already on their way.
+data Order {
+  site: Site,
+  level: Size,
+  send: Send,
+  arrival: Day,      // When today's shipment is due.
+  fresh_until: Day,  // A unit only counts toward the level if it's still good on this day.
+  usable: Size,      // The units that will be good on the day of arrival.
+  fresh: Size,       // The units that count toward the level.
+} where arrival <= fresh_until
+
+// Nothing is sent where it can't go today, or if it would expire before it's due.
+spec fn is_sound(journey: Journey, is_served: [Bool]) -> Bool {
+  is_served.get(journey.to) == true and journey.due <= journey.unit.expires
+}
+
+// Ships from the center to bring hospitals up to their levels. `is_served` says which sites can be
+// shipped to today.
+pub fn restock(
+  edit bank: Bank,
+  network: Network,
+  policy: Policy,
+  is_served: [Bool],
+) -> List<Journey> {
+  claim every journey in result { is_sound(journey, is_served) }
+
+  var journeys = List<Journey>()
+  for kind in 0..network.kinds.size {
+    invariant every journey in journeys { is_sound(journey, is_served) }
+
+    orders = open_orders(bank, network, policy, kind)
+    journeys.append(fill_orders(edit bank, kind, orders, is_served))
+  }
+
+  journeys
+}
+
+// Units are dealt one at a time, so that a shortfall is shared.
+fn fill_orders(
+  edit bank: Bank,
+  kind: Kind,
+  take orders: List<Order>,
+  is_served: [Bool],
+) -> List<Journey> {
+  claim every journey in result { is_sound(journey, is_served) }
+
+  var journeys = List<Journey>(), queue = Heap.of(orders, is_more_urgent)
+  while queue.pop(is_more_urgent) is some(order) {
+    invariant every journey in journeys { is_sound(journey, is_served) }
+
+    if not is_served[order.site] or order.fresh >= order.level { continue }
+    at = order.pick(bank.stocks[center], kind) else continue
+    journey = bank.ship(center, kind, at, order.site, order.arrival - bank.today)
+    journeys.push(journey)
+    queue.push(order.with_unit(journey.unit.expires), is_more_urgent)
+  }
+
+  journeys
+}
+
+fn open_orders(bank: Bank, network: Network, policy: Policy, kind: Kind) -> List<Order> {
+  var orders = List<Order>()
+  for site, facility in network.sites {
+    target = policy.sites[site].shelves[kind].target_on(bank.today)
+    arrival = bank.today + facility.shipping_days
+    fresh_until = arrival + target.min_days_left
+    orders.push(Order {
+      site,
+      level: target.units,
+      send: target.send,
+      arrival,
+      fresh_until,
+      usable: bank.stocks[site].count_good_on(kind, arrival),
+      fresh: bank.stocks[site].count_good_on(kind, fresh_until),
+    })
+  }
+
+  for journey in bank.traveling {
+    edit order = orders[journey.to]
+    if journey.unit.kind == kind and journey.due <= order.arrival {
+      order = order.with_unit(journey.unit.expires)
+    }
+  }
+
+  orders.filter(order => order.level > 0)
+}
+
+fn Order.with_unit(self, expires: Day) -> Order {
+  Order {
+    ..self,
+    usable: @usable + Int(expires >= @arrival),
+    fresh: @fresh + Int(expires >= @fresh_until),
+  }
+}
+
+// The shelf that's emptiest for its level comes first, and then the hospital that's farthest away.
+fn is_more_urgent(a: Order, b: Order) -> Bool {
+  (a.usable * b.level, b.arrival, a.site) < (b.usable * a.level, a.arrival, b.site)
+}
+
+// Returns the position on the center's shelf of the unit to send.
+fn Order.pick(self, stock: Stock, kind: Kind) -> Size? {
+  require kind < stock.shelves.size
+  claim if result is some(at) {
+    at < stock.shelves[kind].size and stock.shelves[kind][at].expires >= @arrival
+  }
+
+  freshest = try Size.of(stock.shelves[kind].size - 1)
+  oldest_fresh = stock.first_good_on(kind, @fresh_until)
+  if oldest_fresh <= freshest {
+    return match @send {
+      :oldest => oldest_fresh
+      :freshest => freshest
+    }
+  }
+
+  // Nothing is as fresh as the policy asks, but an older unit is better than a gap on the shelf.
+  if @usable < @level and stock.shelves[kind][freshest].expires >= @arrival {
+    freshest
+  } else {
+    none
+  }
+}
