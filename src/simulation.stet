@@ -1,0 +1,101 @@
+// Plays days under one policy, and says what happened on each.
+import ./bank { Bank, Discard, Journey, Site, center }
+import ./dispatch
+import ./network { Network }
+import ./policy { Policy }
+import ./scenario { Scenario }
+import ./stock { Day, Kind, Unit }
+import ./world { Conditions, Patient, World }
+
+pub type Event =
+  | collected(Unit)
+  | shipped(Journey)
+  | arrived(Journey)
+  | issued(site: Site, wanted: Kind, unit: Unit)
+  | discarded(Discard)
+  | short(Patient)   // Its `units` are those that the patient didn't get.
+  | uncovered(Site)  // The hospital had nothing for some type of patient, whether or not one came.
+
+pub type Simulation { network: read Network, policy: read Policy, pub readonly bank: Bank }
+
+pub fn Simulation.new(network: Network, policy: Policy, first_day: Day) -> Simulation {
+  Simulation { network, policy, bank: Bank(first_day - 1, network.table, network.sites.size) }
+}
+
+// Plays the whole scenario, with its warm-up. `on_day` sees each day's events, and the bank as that
+// day ends.
+pub fn run<E>(scenario: Scenario, policy: Policy, seed: Int, on_day: fn(Bank, [Event]) fails E) {
+  var world = World(scenario.network, scenario.closures, seed)
+  var simulation = Simulation(scenario.network, policy, scenario.warm_up_day)
+  for day in scenario.warm_up_day..=scenario.last_day {
+    events = simulation.play_day(world.draw(day))
+    on_day(simulation.bank, events)
+  }
+}
+
+pub fn Simulation.play_day(edit self, conditions: Conditions) -> List<Event> {
+  var events = @bank.next_day().map(discard => Event.discarded(discard))
+  @collect(conditions.collected, edit events)
+  @deliver(conditions.is_closed, edit events)
+  @ship(conditions.is_closed, edit events)
+  @deliver(conditions.is_closed, edit events)  // Some shipments take no days.
+  @check_cover(edit events)
+  @treat(conditions.patients, edit events)
+  events
+}
+
+fn Simulation.collect(edit self, counts: [Size], edit events: List<Event>) {
+  for kind, count in counts {
+    for _ in 0..count {
+      events.push(:collected(@bank.collect(kind, @network.kinds[kind].shelf_life_days)))
+    }
+  }
+}
+
+fn Simulation.deliver(edit self, is_closed: [Bool], edit events: List<Event>) {
+  for journey in @bank.deliver(is_closed) { events.push(:arrived(journey)) }
+}
+
+fn Simulation.ship(edit self, is_closed: [Bool], edit events: List<Event>) {
+  is_served = List.filled_by(is_closed.size, site => site != center and not is_closed[site])
+  for journey in dispatch.restock(edit @bank, @network, @policy, is_served) {
+    events.push(:shipped(journey))
+  }
+}
+
+// A remote hospital sees so few patients that its shortages say little about how exposed it was.
+fn Simulation.check_cover(self, edit events: List<Event>) {
+  for site, facility in @network.sites {
+    releases = @policy.sites[site].releases
+    is_uncovered = facility.demand.any(
+      demand => demand.patients_per_day > 0.0 and @bank.choose(site, demand.kind, releases) is none
+    )
+    if is_uncovered { events.push(:uncovered(site)) }
+  }
+}
+
+// All of the day's exact matches are issued first, so that a substitute never takes a unit from a
+// patient of its own type.
+fn Simulation.treat(edit self, patients: [Patient], edit events: List<Event>) {
+  var waiting = copy patients
+  for edit patient in waiting {
+    exact = min(patient.units, @bank.stocks[patient.site].shelves[patient.kind].size)
+    patient.units -= @issue(Patient { ..patient, units: exact }, edit events)
+  }
+
+  for patient in waiting {
+    missing = patient.units - @issue(patient, edit events)
+    if missing > 0 { events.push(:short(Patient { ..patient, units: missing })) }
+  }
+}
+
+// Returns how many units the patient got.
+fn Simulation.issue(edit self, patient: Patient, edit events: List<Event>) -> Size {
+  for given in 0..patient.units {
+    unit = @bank.issue(patient.site, patient.kind, @policy.sites[patient.site].releases)
+      else return given
+    events.push(:issued(patient.site, patient.kind, unit))
+  }
+
+  patient.units
+}
