@@ -1,0 +1,89 @@
+// These tests run the real main on a simulated machine.
+import server/scenarios { CommandResult, run_command, start_command, write_file }
+import ./samples { sample_text }
+
+const manitoba: [u8] = embed "../examples/manitoba.json"
+
+fn with_tool(scene: fn()) {
+  scenarios.run(main, autostart: false, files: [("plan.json", sample_text(two_policies))], scene)
+}
+
+const two_policies = `"stock": [{"units": 3}]}, {"name": "bare", "stock": []`
+
+// Returns what's said of the sample, after some of its text is replaced.
+fn complaint(before: Str, after: Str) -> Text {
+  write_file("bad.json", sample_text().replace(before, after))
+  result = run_command("compare bad.json")
+  expect result.exit_code == 2 and result.stdout.is_empty()
+  result.stderr
+}
+
+const summary = `
+  1970-01-01 to 1970-03-01, after 10 days of warm-up. Means of 3 runs, with seeds 5 to 7.
+  Scarce types: red O-.
+
+                           trial   bare
+  Units needed             258.7  258.7
+  Units short               36.3  258.7
+    in the worst run          45    267
+  Patients short            33.7  247.3
+  Hospital days uncovered   15.7  120.0
+  Units expired            128.3  347.7
+    at the center            0.0  347.7
+  Shipments                131.0    0.0
+  Substitutes issued        33.3    0.0
+  Scarce units issued       98.3    0.0
+    as substitutes          33.3    0.0
+  Scarce units expired      33.3  129.3
+
+  On hand at the start      16.3   46.7
+  + collected              365.0  365.0
+  - issued                 222.3    0.0
+  - discarded              128.3  347.7
+  = stocked at the end      26.0   64.0
+    and traveling            4.7    0.0
+  `
+
+test "the policies are compared side by side" with scenarios {
+  with_tool(() => {
+    expect run_command("compare plan.json --runs 3 --seed 5")
+      == CommandResult { stdout: "{summary}\n" }
+  })
+}
+
+test "a mistake in the scenario is reported with its place" with scenarios {
+  with_tool(() => {
+    expect complaint(`["North"]`, `["Nort"]`)
+      == "bloodplan: bad.json: closures[0]: there's no hospital \"Nort\"\n"
+    expect complaint(`"shipping_days": 1`, `"shipping_days": -1`)
+      == "bloodplan: bad.json: line 12: hospitals[1].shipping_days: must be 0 to 1000000\n"
+    expect complaint(`"days": 60,`, `"days": 60`).starts_with("bloodplan: bad.json: line 3: ")
+  })
+}
+
+test "a missing file or a bad option exits with 2" with scenarios {
+  with_tool(() => {
+    expect run_command("compare x")
+      == CommandResult { exit_code: 2, stderr: "bloodplan: x: no such file or folder\n" }
+    expect run_command("compare plan.json --runs 0").exit_code == 2
+    expect run_command("--help").stdout.contains("compare")
+  })
+}
+
+test "a reader that goes away ends the tool with 141" with scenarios {
+  with_tool(() => {
+    process = start_command("compare plan.json --runs 1")
+    process.close_output()
+    expect process.wait_for_exit(1m) == 141
+  })
+}
+
+// Changes one byte of the example, or cuts it off there.
+test "a damaged scenario is read or refused, without a panic" (position: u16, new_byte: u8?) {
+  var source = copy manitoba
+  at = Int(position) % source.size
+  if new_byte is some(byte) { source[at] = byte } else { source.truncate(at) }
+  _ = Scenario.read(source) catch e {
+    if e is json.Error(error) { expect not describe(error, source).is_empty() }
+  }
+}

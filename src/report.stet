@@ -1,0 +1,84 @@
+// Compares the policies in a table.
+import time
+import unicode
+import ./bank { center }
+import ./outcome { Measure, Outcome }
+import ./scenario { Scenario }
+
+// One policy's runs. Every policy has the same seeds, and there's at least one.
+pub data Trial { policy: Text, runs: List<Outcome> }
+
+pub fn summary(scenario: Scenario, trials: [Trial]) -> Text {
+  rows: List<List<Text>> = [
+    [""] + trials.map(trial => trial.policy),
+    total_row("Units needed", trials, :needed),
+    total_row("Units short", trials, :short),
+    ["  in the worst run"] + trials.map(trial => worst(trial.runs, run => run.total(:short))),
+    total_row("Patients short", trials, :patients_short),
+    total_row("Hospital days uncovered", trials, :uncovered_days),
+    total_row("Units expired", trials, :expired),
+    mean_row("  at the center", trials, run => run.by_site[center].get(:expired)),
+    total_row("Shipments", trials, :shipments),
+    total_row("Substitutes issued", trials, :substitutes),
+    total_row("Scarce units issued", trials, :scarce_issued),
+    total_row("  as substitutes", trials, :scarce_substitutes),
+    total_row("Scarce units expired", trials, :scarce_expired),
+    [],
+    mean_row("On hand at the start", trials, run => run.opening.stocked + run.opening.traveling),
+    total_row("+ collected", trials, :collected),
+    total_row("- issued", trials, :issued),
+    total_row("- discarded", trials, :expired),
+    mean_row("= stocked at the end", trials, run => run.closing.stocked),
+    mean_row("  and traveling", trials, run => run.closing.traveling),
+  ]
+
+  "{heading(scenario, trials[0].runs)}\n{aligned(rows, label_columns: 1)}"
+}
+
+fn heading(scenario: Scenario, runs: [Outcome]) -> Text {
+  first = time.Date.from_day_number(scenario.first_day)
+  last = time.Date.from_day_number(scenario.last_day)
+  warm_up = (scenario.first_day - scenario.warm_up_day).with_noun("day", "days")
+  seeds = if runs.size == 1 {
+    "One run, with seed {runs[0].seed}."
+  } else {
+    "Means of {runs.size} runs, with seeds {runs[0].seed} to {runs[runs.size - 1].seed}."
+  }
+
+  scarce =
+    scenario.network.kinds.filter(kind => kind.is_scarce).map(kind => "{kind.product} {kind.name}")
+  scarce_list = if scarce.is_empty() { "none" } else { scarce.join(", ") }
+  "{first} to {last}, after {warm_up} of warm-up. {seeds}\nScarce types: {scarce_list}.\n"
+}
+
+fn total_row(label: Text, trials: [Trial], measure: Measure) -> List<Text> {
+  mean_row(label, trials, run => run.total(measure))
+}
+
+fn mean_row(label: Text, trials: [Trial], count: fn(Outcome) -> Int) -> List<Text> {
+  [label] + trials.map(trial => mean(trial.runs.map(count)))
+}
+
+// A rare shortage must never be rounded away to look like none.
+fn mean(counts: [Int]) -> Text {
+  total = counts.sum()
+  if counts.size == 1 { return "{total}" }
+
+  tenths = total.mul_div(10, counts.size, :half_up) else panic("a mean count is small")
+  if tenths == 0 and total > 0 { "<0.1" } else { "{tenths / 10}.{tenths % 10}" }
+}
+
+fn worst(runs: [Outcome], count: fn(Outcome) -> Int) -> Text {
+  "{runs.map(count).max() else panic("there's at least one run")}"
+}
+
+// The first row is the widest.
+fn aligned(rows: [List<Text>], label_columns: Size) -> Text {
+  alignments = List.filled_by(rows[0].size, column => if column < label_columns {
+    unicode.Align.left
+  } else {
+    unicode.Align.right
+  })
+
+  unicode.format_table(rows, alignments)
+}
