@@ -12,7 +12,7 @@ pub const north = 3
 // Day 0 is the start, which is a Thursday.
 const template = `
   {
-    "start": "1970-01-01", "days": 60,
+    "start": "1970-01-01", "days": 60, "warm_up_days": 10,
     "products": [
       {"name": "red", "shelf_life_days": 10, "scarce": ["O-"], "types": [
         {"name": "O-", "collected_per_day": 2, "patient_share": 1},

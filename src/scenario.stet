@@ -33,10 +33,12 @@ pub fn Scenario.read(source: [u8]) -> Scenario {
   check_some("policies", file.policies.size)
   check_distinct("policies", file.policies.map(policy => policy.name))
 
-  // Nothing expires until a shelf life has passed, so earlier days would flatter every policy.
   longest_shelf_life =
     file.products.map(product => product.shelf_life_days).max() else panic("there's a product")
-  warm_up_day = offset_day(file.start, -(file.warm_up_days else longest_shelf_life))
+
+  // A small surplus takes many shelf lives to build up, and little expires until it has.
+  warm_up_days = file.warm_up_days else max(365, longest_shelf_life)
+  warm_up_day = offset_day(file.start, -warm_up_days)
   last_day = offset_day(file.start, file.days - 1)
   _ = offset_day(file.start, file.days - 1 + longest_shelf_life)  // The last expiry needs a date.
 

@@ -4,10 +4,14 @@ fn changed(before: Str, after: Str) -> Scenario {
   Scenario.read(sample_text().replace(before, after))
 }
 
-test "the warm-up lasts for the longest shelf life, unless the file gives one" {
+test "the warm-up lasts for a year or the longest shelf life, unless the file gives one" {
   scenario = sample()
   expect (scenario.warm_up_day, scenario.first_day, scenario.last_day) == (-10, 0, 59)
-  expect changed(`"days": 60`, `"days": 60, "warm_up_days": 0`).warm_up_day == 0
+
+  unsaid = sample_text().replace(`"warm_up_days": 10,`, "")
+  expect Scenario.read(unsaid).warm_up_day == -365
+  expect Scenario.read(unsaid.replace(`"shelf_life_days": 3`, `"shelf_life_days": 400`)).warm_up_day
+    == -400
 }
 
 test "dates have to be on the calendar" {
