@@ -69,6 +69,16 @@
         {"hospitals": ["Gillam", "Lynn Lake"], "units": 0},
         {"hospitals": ["Thompson", "Gillam", "Lynn Lake"], "types": ["O+", "O-"], "units": 6, "send": "freshest"}
       ]
+    },
+    {
+      "name": "save O-",
+      "stock": [
+        {"days_of_demand": 10},
+        {"product": "platelets", "days_of_demand": 4},
+        {"hospitals": ["Gillam", "Lynn Lake"], "units": 0},
+        {"hospitals": ["Thompson", "Gillam", "Lynn Lake"], "types": ["O+", "O-"], "units": 6, "send": "freshest"}
+      ],
+      "reserve": [{"hospitals": ["Winnipeg", "Brandon"], "types": ["O-"], "until_days_left": 7}]
     }
   ]
 }

@@ -8,7 +8,7 @@ import ./network { Network }
 import ./season { Season, all_year }
 import ./stock { Day, Kind }
 
-pub data PolicyEntry is Json { name: Name, stock: List<StockRule> }
+pub data PolicyEntry is Json { name: Name, stock: List<StockRule>, reserve: List<ReserveRule> = [] }
 
 type Names = List<Name> where it.size > 0, "can't be empty; leave it out to mean all"
 
@@ -25,6 +25,9 @@ pub data StockRule is Json {
 }
 
 pub type Send = oldest | freshest
+
+// Keeps units for patients of their own type, either always or until they're near their expiry.
+pub data ReserveRule is Json { scope: format.Flat<Scope>, until_days_left: Count? = none }
 
 // The level that the center keeps a hospital's shelf at. Only the units that have `min_days_left`
 // count toward it.
@@ -54,6 +57,10 @@ pub fn Policy.new(entry: PolicyEntry, network: Network) -> Policy {
     policy.add_stock_rule("{place}, stock[{index}]", rule, network)
   }
 
+  for index, rule in entry.reserve {
+    policy.add_reserve_rule("{place}, reserve[{index}]", rule, network)
+  }
+
   policy
 }
 
@@ -74,6 +81,15 @@ fn Policy.add_stock_rule(edit self, place: Str, rule: StockRule, network: Networ
       min_days_left: rule.min_days_left,
       send: rule.send,
     })
+  }
+}
+
+fn Policy.add_reserve_rule(edit self, place: Str, rule: ReserveRule, network: Network) {
+  for (site, kind) in rule.scope.value.shelves(place, network) {
+    @sites[site].releases[kind] = match rule.until_days_left {
+      some(days_left) => :near_expiry(days_left)
+      none => :reserved
+    }
   }
 }
 

@@ -50,3 +50,13 @@ test "a stock rule with a mistake is refused" {
     == "policies[0].stock[0].types: can't be empty; leave it out to mean all"
   expect mistake(`"stock": [{"unit": 2}]`).starts_with("policies[0].stock[0].unit: ")
 }
+
+test "a reserve rule narrows substitution where it applies" {
+  sites = sample(
+    `"stock": [], "reserve": [{"types": ["O-"]}, {"hospitals": ["City"], "product": "red", "until_days_left": 2}]`
+  ).policies[0].sites
+  expect sites[city].releases == [:near_expiry(2), :near_expiry(2), :freely]
+  expect sites[north].releases == [:reserved, :freely, :freely]
+  expect mistake(`"stock": [], "reserve": [{"types": ["B"]}]`)
+    == `policy "trial", reserve[0]: there's no type "B"`
+}

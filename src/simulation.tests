@@ -62,6 +62,13 @@ test "a substitute doesn't take a unit that a later patient matches exactly" {
     == ["sent 0, sent 1, got 0, got 1, issued 0, issued 1, short 2"]
 }
 
+test "a reserved unit becomes a substitute when it's near its expiry" {
+  rules = `"stock": [{"hospitals": ["City"], "units": 1}], "reserve": [{"until_days_left": 9}]`
+  patients: List<Patient> = [Patient { site: city, kind: o_pos, units: 1 }]
+  expect diary(rules, city, [day([1, 0, 0], patients), day([0, 0, 0], patients)])
+    == ["sent 0, got 0, uncovered, short 1", "issued 0"]
+}
+
 test "a run plays each day from the start of the warm-up" {
   scenario = sample()
   var days = List<Day>()
