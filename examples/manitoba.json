@@ -79,6 +79,16 @@
         {"hospitals": ["Thompson", "Gillam", "Lynn Lake"], "types": ["O+", "O-"], "units": 6, "send": "freshest"}
       ],
       "reserve": [{"hospitals": ["Winnipeg", "Brandon"], "types": ["O-"], "until_days_left": 7}]
+    },
+    {
+      "name": "rotate",
+      "stock": [
+        {"days_of_demand": 10},
+        {"product": "platelets", "days_of_demand": 4},
+        {"hospitals": ["Gillam", "Lynn Lake"], "units": 0},
+        {"hospitals": ["Thompson", "Gillam", "Lynn Lake"], "types": ["O+", "O-"], "units": 6, "send": "freshest"}
+      ],
+      "returns": [{"hospitals": ["Thompson", "Gillam", "Lynn Lake"], "product": "red cells", "to": "Winnipeg", "days_left": 12}]
     }
   ]
 }

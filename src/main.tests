@@ -31,6 +31,7 @@ const summary = `
   Units expired            128.3  347.7
     at the center            0.0  347.7
   Shipments                131.0    0.0
+  Units returned             0.0    0.0
   Substitutes issued        33.3    0.0
   Scarce units issued       98.3    0.0
     as substitutes          33.3    0.0

@@ -1,5 +1,5 @@
 // Adds up the events of one run.
-import ./bank { Bank, Site }
+import ./bank { Bank, Site, center }
 import ./network { Network }
 import ./policy { Policy }
 import ./scenario { Scenario }
@@ -17,6 +17,7 @@ pub type Measure =
   | substitutes
   | expired
   | shipments
+  | returned
   | scarce_issued
   | scarce_substitutes
   | scarce_expired
@@ -70,8 +71,11 @@ fn Outcome.add_day(edit self, network: Network, events: [Event]) {
   var routes = Set<(Site, Site)>()
   for event in events {
     match event {
-      :collected(unit) => @add(:collected, bank.center, unit.kind)
-      :shipped(journey) => routes.add((journey.from, journey.to))
+      :collected(unit) => @add(:collected, center, unit.kind)
+      :shipped(journey) => {
+        routes.add((journey.from, journey.to))
+        if journey.from != center { @add(:returned, journey.from, journey.unit.kind) }
+      }
       :arrived(_) => {}
       :issued(site, wanted, unit) => {
         is_scarce = network.kinds[unit.kind].is_scarce

@@ -1,4 +1,4 @@
-import ./bank { Discard, Journey, center }
+import ./bank { Discard, Journey }
 import ./samples { city, north, o_neg, o_pos, sample }
 import ./stock { Unit }
 import ./world { Patient }
@@ -53,9 +53,10 @@ test "events are counted by site and by kind" {
 test "a shipment is one route on one day" {
   outcome = outcome_of([
     [shipped(center, city), shipped(center, north), shipped(center, city)],
-    [shipped(center, city)],
+    [shipped(center, city), shipped(north, city), shipped(north, city)],
   ])
-  expect outcome.by_site.map(counts => counts.get(:shipments)) == [0, 2, 0, 1]
+  expect outcome.by_site.map(counts => counts.get(:shipments)) == [0, 3, 0, 1]
+  expect outcome.by_site.map(counts => counts.get(:returned)) == [0, 0, 0, 2]
 }
 
 test "the counts balance, and every policy meets the same donors and patients" (

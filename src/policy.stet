@@ -8,7 +8,12 @@ import ./network { Network }
 import ./season { Season, all_year }
 import ./stock { Day, Kind }
 
-pub data PolicyEntry is Json { name: Name, stock: List<StockRule>, reserve: List<ReserveRule> = [] }
+pub data PolicyEntry is Json {
+  name: Name,
+  stock: List<StockRule>,
+  reserve: List<ReserveRule> = [],
+  returns: List<ReturnRule> = [],
+}
 
 type Names = List<Name> where it.size > 0, "can't be empty; leave it out to mean all"
 
@@ -29,6 +34,13 @@ pub type Send = oldest | freshest
 // Keeps units for patients of their own type, either always or until they're near their expiry.
 pub data ReserveRule is Json { scope: format.Flat<Scope>, until_days_left: Count? = none }
 
+pub data ReturnRule is Json {
+  scope: format.Flat<Scope>,
+  to: Name,
+  days_left: Count,
+  shipping_days: Count? = none,
+}
+
 // The level that the center keeps a hospital's shelf at. Only the units that have `min_days_left`
 // count toward it.
 pub data Target {
@@ -38,7 +50,10 @@ pub data Target {
   send: Send = :oldest,
 }
 
-pub data ShelfPlan { targets: List<Target> = [] }
+// Where a hospital sends its spare units once they have `days_left` or fewer.
+pub data ReturnRoute { to: Site, days_left: Size, shipping_days: Size }
+
+pub data ShelfPlan { targets: List<Target> = [], return_route: ReturnRoute? = none }
 
 // The lists have an entry for each kind.
 pub data SitePlan { shelves: List<ShelfPlan>, releases: List<Release> }
@@ -61,12 +76,20 @@ pub fn Policy.new(entry: PolicyEntry, network: Network) -> Policy {
     policy.add_reserve_rule("{place}, reserve[{index}]", rule, network)
   }
 
+  for index, rule in entry.returns {
+    policy.add_return_rule("{place}, returns[{index}]", rule, network)
+  }
+
   policy
 }
 
 // A shelf that no rule covers on this day isn't stocked.
 pub fn ShelfPlan.target_on(self, day: Day) -> Target {
-  @targets.last_where(target => target.season.has(day)) else Target { units: 0 }
+  target = @targets.last_where(target => target.season.has(day)) else Target { units: 0 }
+
+  // A unit that's old enough to return doesn't count, so that a fresher one is sent to relieve it.
+  route = @return_route else return target
+  Target { ..target, min_days_left: max(target.min_days_left, route.days_left + 1) }
 }
 
 fn Policy.add_stock_rule(edit self, place: Str, rule: StockRule, network: Network) {
@@ -89,6 +112,23 @@ fn Policy.add_reserve_rule(edit self, place: Str, rule: ReserveRule, network: Ne
     @sites[site].releases[kind] = match rule.until_days_left {
       some(days_left) => :near_expiry(days_left)
       none => :reserved
+    }
+  }
+}
+
+fn Policy.add_return_rule(edit self, place: Str, rule: ReturnRule, network: Network) {
+  to = network.hospital_named(place, rule.to)
+  if rule.scope.value.hospitals is some(names) and names.has(rule.to) {
+    fail Invalid { place, reason: "\"{rule.to}\" can't return units to itself" }
+  }
+
+  for (site, kind) in rule.scope.value.shelves(place, network) {
+    if site == to { continue }
+    by_way_of_center = network.sites[site].shipping_days + network.sites[to].shipping_days
+    @sites[site].shelves[kind].return_route = ReturnRoute {
+      to,
+      days_left: rule.days_left,
+      shipping_days: rule.shipping_days else by_way_of_center,
     }
   }
 }

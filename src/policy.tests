@@ -1,4 +1,4 @@
-import ./samples { city, north, o_neg, sample }
+import ./samples { city, north, o_neg, sample, town }
 
 // Returns the level of each kind, at each site.
 fn levels(rules: Str, day: Day = 0) -> List<List<Count>> {
@@ -59,4 +59,23 @@ test "a reserve rule narrows substitution where it applies" {
   expect sites[north].releases == [:reserved, :freely, :freely]
   expect mistake(`"stock": [], "reserve": [{"types": ["B"]}]`)
     == `policy "trial", reserve[0]: there's no type "B"`
+}
+
+test "a return takes as long as going by way of the center, unless its rule says otherwise" {
+  sites = sample(
+    `"stock": [], "returns": [{"to": "Town", "days_left": 5}, {"hospitals": ["City"], "to": "North", "days_left": 6, "shipping_days": 1}]`
+  ).policies[0].sites
+  expect sites.map(site => site.shelves[o_neg].return_route) == [
+    none,
+    ReturnRoute { to: north, days_left: 6, shipping_days: 1 },
+    none,
+    ReturnRoute { to: town, days_left: 5, shipping_days: 3 },
+  ]
+}
+
+test "units are returned to another hospital" {
+  expect mistake(`"stock": [], "returns": [{"to": "center", "days_left": 1}]`)
+    == `policy "trial", returns[0]: there's no hospital "center"`
+  expect mistake(`"stock": [], "returns": [{"hospitals": ["City"], "to": "City", "days_left": 1}]`)
+    == `policy "trial", returns[0]: "City" can't return units to itself`
 }

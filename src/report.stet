@@ -19,6 +19,7 @@ pub fn summary(scenario: Scenario, trials: [Trial]) -> Text {
     total_row("Units expired", trials, :expired),
     mean_row("  at the center", trials, run => run.by_site[center].get(:expired)),
     total_row("Shipments", trials, :shipments),
+    total_row("Units returned", trials, :returned),
     total_row("Substitutes issued", trials, :substitutes),
     total_row("Scarce units issued", trials, :scarce_issued),
     total_row("  as substitutes", trials, :scarce_substitutes),

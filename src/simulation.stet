@@ -3,6 +3,7 @@ import ./bank { Bank, Discard, Journey, Site, center }
 import ./dispatch
 import ./network { Network }
 import ./policy { Policy }
+import ./returns
 import ./scenario { Scenario }
 import ./stock { Day, Kind, Unit }
 import ./world { Conditions, Patient, World }
@@ -58,9 +59,11 @@ fn Simulation.deliver(edit self, is_closed: [Bool], edit events: List<Event>) {
 
 fn Simulation.ship(edit self, is_closed: [Bool], edit events: List<Event>) {
   is_served = List.filled_by(is_closed.size, site => site != center and not is_closed[site])
-  for journey in dispatch.restock(edit @bank, @network, @policy, is_served) {
-    events.push(:shipped(journey))
-  }
+
+  // Returns go first, so that the center can allow for them.
+  returned = returns.send_back(edit @bank, @policy, is_served, is_closed)
+  restocked = dispatch.restock(edit @bank, @network, @policy, is_served)
+  for journey in returned + restocked { events.push(:shipped(journey)) }
 }
 
 // A remote hospital sees so few patients that its shortages say little about how exposed it was.

@@ -69,6 +69,16 @@ test "a reserved unit becomes a substitute when it's near its expiry" {
     == ["sent 0, got 0, uncovered, short 1", "issued 0"]
 }
 
+test "an aging unit is relieved, returned, and issued at the busy hospital" {
+  rules =
+    `"stock": [{"hospitals": ["North"], "units": 1}], "returns": [{"to": "City", "days_left": 6}]`
+  patients: List<Patient> = [Patient { site: city, kind: o_neg, units: 1 }]
+  days = [day([1, 0, 0]), day([1, 0, 0]), day(), day(), day(), day(), day(patients: patients)]
+  expect diary(rules, north, days)[..5]
+    == ["sent 0, uncovered", "uncovered", "got 0, sent 1", "", "got 1"]
+  expect diary(rules, city, days)[4..] == ["sent 0, uncovered", "uncovered", "got 0, issued 0"]
+}
+
 test "a run plays each day from the start of the warm-up" {
   scenario = sample()
   var days = List<Day>()

@@ -1,0 +1,41 @@
+import ./bank { center }
+import ./samples { city, north, o_neg, sample }
+import ./stock { Day }
+
+// North keeps two units, and returns those with 5 days left or fewer. The trip takes 2 days.
+const rules = `"stock": [{"units": 2}], "returns": [{"to": "City", "days_left": 5}]`
+
+// Stocks North on day 0 with units that expire on these days, and says which it sends back.
+fn returned(expiries: [Size], is_served: Bool = true, is_city_closed: Bool = false) -> List<Day> {
+  scenario = sample(rules)
+  var bank = Bank(0, scenario.network.table, 4)
+  for expires in expiries {
+    _ = bank.collect(o_neg, expires)
+    _ = bank.ship(center, o_neg, 0, north, 0)
+  }
+
+  _ = bank.deliver([false; 4])
+  journeys = send_back(
+    edit bank,
+    scenario.policies[0],
+    [false, true, true, is_served],
+    [false, is_city_closed, false, false],
+  )
+  expect journeys.all(journey => (journey.from, journey.to, journey.due) == (north, city, 2))
+  journeys.map(journey => journey.unit.expires)
+}
+
+test "spare units go back once they're old enough, if they can arrive in date" {
+  expect returned([1, 2, 5, 6, 9, 9]) == [2, 5]
+}
+
+test "a hospital keeps old units until fresher ones have relieved them" {
+  expect returned([3, 4]).is_empty()
+  expect returned([3, 4, 9]) == [3]
+  expect returned([0, 4, 9]).is_empty()
+}
+
+test "both ends have to be open" {
+  expect returned([3, 9, 9], is_served: false).is_empty()
+  expect returned([3, 9, 9], is_city_closed: true).is_empty()
+}
