@@ -1,6 +1,7 @@
 {
   "start": "2027-07-01",
   "days": 365,
+  "warm_up_days": 1095,
   "products": [
     {
       "name": "red cells",
@@ -89,6 +90,21 @@
         {"hospitals": ["Thompson", "Gillam", "Lynn Lake"], "types": ["O+", "O-"], "units": 6, "send": "freshest"}
       ],
       "returns": [{"hospitals": ["Thompson", "Gillam", "Lynn Lake"], "product": "red cells", "to": "Winnipeg", "days_left": 12}]
+    },
+    {
+      "name": "weekly",
+      "stock": [
+        {"days_of_demand": 10},
+        {"product": "platelets", "days_of_demand": 4},
+        {"hospitals": ["Gillam", "Lynn Lake"], "units": 0},
+        {"hospitals": ["Thompson", "Gillam", "Lynn Lake"], "types": ["O+", "O-"], "units": 6, "send": "freshest"},
+        {"hospitals": ["Gillam", "Lynn Lake"], "types": ["O-"], "units": 9, "send": "freshest", "season": {"from": "11-01", "to": "03-31"}}
+      ],
+      "returns": [{"hospitals": ["Thompson", "Gillam", "Lynn Lake"], "product": "red cells", "to": "Winnipeg", "days_left": 16}],
+      "schedule": [
+        {"hospitals": ["Brandon", "Thompson"], "weekdays": ["mon", "thu"]},
+        {"hospitals": ["Gillam", "Lynn Lake"], "weekdays": ["tue"]}
+      ]
     }
   ]
 }

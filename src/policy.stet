@@ -1,6 +1,7 @@
 // A policy's rules, worked out for each hospital and kind. Where rules overlap, the last one wins.
 import format
 import json { Json }
+import time
 import ./bank { Site, center }
 import ./input { Count, Invalid, Name, rounding_error }
 import ./issuing { Release }
@@ -13,6 +14,7 @@ pub data PolicyEntry is Json {
   stock: List<StockRule>,
   reserve: List<ReserveRule> = [],
   returns: List<ReturnRule> = [],
+  schedule: List<ScheduleRule> = [],
 }
 
 type Names = List<Name> where it.size > 0, "can't be empty; leave it out to mean all"
@@ -41,6 +43,11 @@ pub data ReturnRule is Json {
   shipping_days: Count? = none,
 }
 
+pub data ScheduleRule is Json { hospitals: Names? = none, weekdays: Weekdays }
+
+pub type Weekday = mon | tue | wed | thu | fri | sat | sun
+type Weekdays = List<Weekday> where it.size > 0, "can't be empty"
+
 // The level that the center keeps a hospital's shelf at. Only the units that have `min_days_left`
 // count toward it.
 pub data Target {
@@ -55,8 +62,11 @@ pub data ReturnRoute { to: Site, days_left: Size, shipping_days: Size }
 
 pub data ShelfPlan { targets: List<Target> = [], return_route: ReturnRoute? = none }
 
-// The lists have an entry for each kind.
-pub data SitePlan { shelves: List<ShelfPlan>, releases: List<Release> }
+pub data SitePlan {
+  shelves: List<ShelfPlan>,  // For each kind.
+  releases: List<Release>,   // For each kind.
+  weekdays: List<Weekday>,   // When shipments set out for the site, and returns leave it.
+}
 
 pub data Policy { name: Text, sites: List<SitePlan> }
 
@@ -64,6 +74,7 @@ pub fn Policy.new(entry: PolicyEntry, network: Network) -> Policy {
   blank = SitePlan {
     shelves: List.filled(network.kinds.size, ShelfPlan {}),
     releases: List.filled(network.kinds.size, Release.freely),
+    weekdays: copy Weekday.all,
   }
 
   var policy = Policy { name: entry.name, sites: List.filled(network.sites.size, blank) }
@@ -80,7 +91,17 @@ pub fn Policy.new(entry: PolicyEntry, network: Network) -> Policy {
     policy.add_return_rule("{place}, returns[{index}]", rule, network)
   }
 
+  for index, rule in entry.schedule {
+    for site in hospitals_named("{place}, schedule[{index}]", rule.hospitals, network) {
+      policy.sites[site].weekdays = rule.weekdays
+    }
+  }
+
   policy
+}
+
+pub fn SitePlan.is_scheduled_on(self, day: Day) -> Bool {
+  @weekdays.has(Weekday.all[time.Date.from_day_number(day).weekday() - 1])
 }
 
 // A shelf that no rule covers on this day isn't stocked.

@@ -17,10 +17,21 @@ pub type Event =
   | short(Patient)   // Its `units` are those that the patient didn't get.
   | uncovered(Site)  // The hospital had nothing for some type of patient, whether or not one came.
 
-pub type Simulation { network: read Network, policy: read Policy, pub readonly bank: Bank }
+pub type Simulation {
+  network: read Network,
+  policy: read Policy,
+  pub readonly bank: Bank,
+  // For each site, whether a closed road is holding up a scheduled trip.
+  is_owed_a_trip: List<Bool>,
+}
 
 pub fn Simulation.new(network: Network, policy: Policy, first_day: Day) -> Simulation {
-  Simulation { network, policy, bank: Bank(first_day - 1, network.table, network.sites.size) }
+  Simulation {
+    network,
+    policy,
+    bank: Bank(first_day - 1, network.table, network.sites.size),
+    is_owed_a_trip: List.filled(network.sites.size, false),
+  }
 }
 
 // Plays the whole scenario, with its warm-up. `on_day` sees each day's events, and the bank as that
@@ -58,12 +69,24 @@ fn Simulation.deliver(edit self, is_closed: [Bool], edit events: List<Event>) {
 }
 
 fn Simulation.ship(edit self, is_closed: [Bool], edit events: List<Event>) {
-  is_served = List.filled_by(is_closed.size, site => site != center and not is_closed[site])
+  is_served = @schedule_trips(is_closed)
 
   // Returns go first, so that the center can allow for them.
   returned = returns.send_back(edit @bank, @policy, is_served, is_closed)
   restocked = dispatch.restock(edit @bank, @network, @policy, is_served)
   for journey in returned + restocked { events.push(:shipped(journey)) }
+}
+
+// Returns which sites are served today. A trip that a closure stops is made when the road reopens.
+fn Simulation.schedule_trips(edit self, is_closed: [Bool]) -> List<Bool> {
+  var is_served = List<Bool>()
+  for site, plan in @policy.sites {
+    is_due = site != center and (@is_owed_a_trip[site] or plan.is_scheduled_on(@bank.today))
+    is_served.push(is_due and not is_closed[site])
+    @is_owed_a_trip[site] = is_due and is_closed[site]
+  }
+
+  is_served
 }
 
 // A remote hospital sees so few patients that its shortages say little about how exposed it was.

@@ -1,4 +1,4 @@
-import ./samples { city, north, o_neg, o_pos, sample }
+import ./samples { city, north, o_neg, o_pos, sample, town }
 
 fn day(
   collected: List<Size> = [0, 0, 0],
@@ -77,6 +77,16 @@ test "an aging unit is relieved, returned, and issued at the busy hospital" {
   expect diary(rules, north, days)[..5]
     == ["sent 0, uncovered", "uncovered", "got 0, sent 1", "", "got 1"]
   expect diary(rules, city, days)[4..] == ["sent 0, uncovered", "uncovered", "got 0, issued 0"]
+}
+
+test "shipments keep to their weekdays, and one that's missed goes when the road reopens" {
+  rules =
+    `"stock": [{"hospitals": ["Town"], "units": 9}], "schedule": [{"weekdays": ["fri", "tue"]}]`
+  one = day([1, 0, 0])  // Day 0 is a Thursday.
+  expect diary(rules, town, [one, day(), one, day(), day(), day()])
+    == ["", "sent 0", "got 0", "", "", "sent 1"]
+  expect diary(rules, town, [one, day(closed: [town]), day(closed: [town]), day(), one])
+    == ["", "", "", "sent 0", "got 0"]
 }
 
 test "a run plays each day from the start of the warm-up" {
