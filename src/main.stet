@@ -16,7 +16,10 @@ type Command =
 data Compare {
   seed: u32 = 1,             // the first run's seed
   runs: PositiveCount = 20,  // how many seeds to try each policy on
-}
+  by_site: Bool,             // add a table of the center and the hospitals
+  by_type: Bool,             // add a table of the blood types
+  csv: Bool,                 // print each run's totals as CSV, in place of the tables
+} where not (csv and (by_site or by_type)), "--csv can't be used with --by-site or --by-type"
 
 Command is cli.Cli
 Compare is cli.Cli
@@ -67,5 +70,10 @@ fn compare(scenario: Scenario, options: Compare) {
     runs: cores.map(seeds, seed => outcome.simulate_outcome(scenario, policy, seed)),
   })
 
-  io.with_stdout(add => add(report.summary(scenario, trials)))
+  io.with_stdout(add => {
+    if options.csv { return add(report.runs_as_csv(trials)) }
+    add(report.summary(scenario, trials))
+    if options.by_site { add("\n{report.by_site(scenario, trials)}") }
+    if options.by_type { add("\n{report.by_type(scenario, trials)}") }
+  })
 }

@@ -52,6 +52,44 @@ test "the policies are compared side by side" with scenarios {
   })
 }
 
+const breakdowns = `
+  Site    Policy  Needed  Short  Expired  Returned  Uncovered days  Shipments in  Scarce issued
+  center  trial        0      0        0         0               0             0              0
+          bare         0      0      356         0               0             0              0
+  City    trial      249     36       13         0               2            59             96
+          bare       249    249        0         0              60             0              0
+  Town    trial        0      0       63         0               0            42              0
+          bare         0      0        0         0               0             0              0
+  North   trial        9      2       61         0               8            29              7
+          bare         9      9        0         0              60             0              0
+
+  Type           Policy  Needed  Short  Expired  Returned  Collected  Issued  As substitutes
+  red O-         trial       70      8       34         0        144     103              41
+                 bare        70     70      133         0        144       0               0
+  red O+         trial      188     30       37         0        167     117               0
+                 bare       188    188      157         0        167       0               0
+  platelets any  trial        0      0       66         0         70       0               0
+                 bare         0      0       66         0         70       0               0
+  `
+
+test "the results can be broken down by site and by type" with scenarios {
+  with_tool(() => {
+    expect run_command("compare plan.json --runs 1 --seed 5 --by-site --by-type").stdout
+      .ends_with("\n\n{breakdowns}\n")
+  })
+}
+
+test "the CSV has a row for each run, which doesn't depend on the other runs" with scenarios {
+  with_tool(() => {
+    rows = run_command("compare plan.json --runs 2 --seed 4 --csv").stdout
+    expect rows.lines().size == 5
+    expect rows.starts_with("policy,seed,collected,needed,short,patients_short,")
+    expect rows.lines()[2] == "trial,5,381,258,38,37,10,220,41,137,130,0,103,41,34,14,3,34,7"
+    expect rows.lines()[4] == "bare,5,381,258,258,252,120,0,0,356,0,0,0,0,133,48,0,73,0"
+    expect run_command("compare plan.json --csv --by-site").exit_code == 2
+  })
+}
+
 test "a mistake in the scenario is reported with its place" with scenarios {
   with_tool(() => {
     expect complaint(`["North"]`, `["Nort"]`)

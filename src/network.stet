@@ -74,6 +74,8 @@ pub fn Network.hospital_named(self, place: Str, name: Str) -> Site {
   site
 }
 
+pub fn BloodType.label(self) -> Text { "{@product} {@name}" }
+
 // The mean number of units of this kind that the site's patients need in a day.
 pub fn Facility.units_per_day(self, kind: Kind) -> F64 {
   @demand

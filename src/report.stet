@@ -1,8 +1,9 @@
-// Compares the policies in a table.
+// Compares the policies in tables.
+import csv
 import time
 import unicode
 import ./bank { center }
-import ./outcome { Measure, Outcome }
+import ./outcome { Counts, Measure, Outcome }
 import ./scenario { Scenario }
 
 // One policy's runs. Every policy has the same seeds, and there's at least one.
@@ -36,6 +37,82 @@ pub fn summary(scenario: Scenario, trials: [Trial]) -> Text {
   "{heading(scenario, trials[0].runs)}\n{aligned(rows, label_columns: 1)}"
 }
 
+pub fn by_site(scenario: Scenario, trials: [Trial]) -> Text {
+  breakdown(
+    "Site",
+    scenario.network.sites.map(site => site.name),
+    [
+      ("Uncovered days", :uncovered_days),
+      ("Shipments in", :shipments),
+      ("Scarce issued", :scarce_issued),
+    ],
+    trials,
+    (run, site) => run.by_site[site],
+  )
+}
+
+pub fn by_type(scenario: Scenario, trials: [Trial]) -> Text {
+  breakdown(
+    "Type",
+    scenario.network.kinds.map(kind => kind.label()),
+    [("Collected", :collected), ("Issued", :issued), ("As substitutes", :substitutes)],
+    trials,
+    (run, kind) => run.by_kind[kind],
+  )
+}
+
+// Has a row of exact totals for each run, for those who want to do their own statistics.
+pub fn runs_as_csv(trials: [Trial]) -> Text {
+  var writer = csv.Writer.for_people(',', line_ending: :lf)
+  censuses: List<Text> = [
+    "opening_stocked", "opening_traveling", "closing_stocked", "closing_traveling",
+  ]
+  labels: List<Text> = ["policy", "seed"]
+  writer.write_row(labels + Measure.all.map(measure => "{measure.name}") + censuses)
+
+  for trial in trials {
+    for run in trial.runs {
+      numbers = [run.seed]
+        + Measure.all.map(measure => run.total(measure))
+        + [run.opening.stocked, run.opening.traveling, run.closing.stocked, run.closing.traveling]
+      writer.write_row([trial.policy] + numbers.map(number => "{number}"))
+    }
+  }
+
+  writer.take_text()
+}
+
+// Has a row for each group and policy. `counts` finds one group's counts in a run.
+fn breakdown(
+  title: Text,
+  groups: [Text],
+  extra_columns: [(Text, Measure)],
+  trials: [Trial],
+  counts: fn(Outcome, Size) -> Counts,
+) -> Text {
+  var columns: List<(Text, Measure)> = [
+    ("Needed", :needed),
+    ("Short", :short),
+    ("Expired", :expired),
+    ("Returned", :returned),
+  ]
+  columns.extend(extra_columns)
+
+  var rows: List<List<Text>> = [[title, "Policy"] + columns.map(((name, _)) => name)]
+  for group, name in groups {
+    for index, trial in trials {
+      var row: List<Text> = [if index == 0 { name } else { "" }, trial.policy]
+      for (_, measure) in columns {
+        row.push(mean(trial.runs.map(run => counts(run, group).get(measure))))
+      }
+
+      rows.push(row)
+    }
+  }
+
+  aligned(rows, label_columns: 2)
+}
+
 fn heading(scenario: Scenario, runs: [Outcome]) -> Text {
   first = time.Date.from_day_number(scenario.first_day)
   last = time.Date.from_day_number(scenario.last_day)
@@ -46,8 +123,7 @@ fn heading(scenario: Scenario, runs: [Outcome]) -> Text {
     "Means of {runs.size} runs, with seeds {runs[0].seed} to {runs[runs.size - 1].seed}."
   }
 
-  scarce =
-    scenario.network.kinds.filter(kind => kind.is_scarce).map(kind => "{kind.product} {kind.name}")
+  scarce = scenario.network.kinds.filter(kind => kind.is_scarce).map(kind => kind.label())
   scarce_list = if scarce.is_empty() { "none" } else { scarce.join(", ") }
   "{first} to {last}, after {warm_up} of warm-up. {seeds}\nScarce types: {scarce_list}.\n"
 }
