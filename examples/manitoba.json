@@ -59,6 +59,7 @@
       "name": "lean",
       "stock": [
         {"days_of_demand": 4},
+        {"hospitals": ["Thompson", "Gillam", "Lynn Lake"], "days_of_demand": 4, "send": "freshest"},
         {"product": "platelets", "days_of_demand": 2}
       ]
     },
@@ -67,6 +68,7 @@
       "stock": [
         {"days_of_demand": 10},
         {"product": "platelets", "days_of_demand": 4},
+        {"hospitals": ["Thompson"], "days_of_demand": 10, "send": "freshest"},
         {"hospitals": ["Gillam", "Lynn Lake"], "units": 0},
         {"hospitals": ["Thompson", "Gillam", "Lynn Lake"], "types": ["O+", "O-"], "units": 6, "send": "freshest"}
       ]
@@ -76,6 +78,7 @@
       "stock": [
         {"days_of_demand": 10},
         {"product": "platelets", "days_of_demand": 4},
+        {"hospitals": ["Thompson"], "days_of_demand": 10, "send": "freshest"},
         {"hospitals": ["Gillam", "Lynn Lake"], "units": 0},
         {"hospitals": ["Thompson", "Gillam", "Lynn Lake"], "types": ["O+", "O-"], "units": 6, "send": "freshest"}
       ],
@@ -86,6 +89,7 @@
       "stock": [
         {"days_of_demand": 10},
         {"product": "platelets", "days_of_demand": 4},
+        {"hospitals": ["Thompson"], "days_of_demand": 10, "send": "freshest"},
         {"hospitals": ["Gillam", "Lynn Lake"], "units": 0},
         {"hospitals": ["Thompson", "Gillam", "Lynn Lake"], "types": ["O+", "O-"], "units": 6, "send": "freshest"}
       ],
@@ -96,6 +100,7 @@
       "stock": [
         {"days_of_demand": 10},
         {"product": "platelets", "days_of_demand": 4},
+        {"hospitals": ["Thompson"], "days_of_demand": 10, "send": "freshest"},
         {"hospitals": ["Gillam", "Lynn Lake"], "units": 0},
         {"hospitals": ["Thompson", "Gillam", "Lynn Lake"], "types": ["O+", "O-"], "units": 6, "send": "freshest"},
         {"hospitals": ["Gillam", "Lynn Lake"], "types": ["O-"], "units": 9, "send": "freshest", "season": {"from": "11-01", "to": "03-31"}}

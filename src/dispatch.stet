@@ -67,13 +67,14 @@ fn fill_orders(
 fn open_orders(bank: Bank, network: Network, policy: Policy, kind: Kind) -> List<Order> {
   var orders = List<Order>()
   for site, facility in network.sites {
-    target = policy.sites[site].shelves[kind].target_on(bank.today)
+    shelf = policy.sites[site].shelves[kind]
+    target = shelf.target_on(bank.today)
     arrival = bank.today + facility.shipping_days
     fresh_until = arrival + target.min_days_left
     orders.push(Order {
       site,
       level: target.units,
-      send: target.send,
+      send: shelf.send_on(bank.today),
       arrival,
       fresh_until,
       usable: bank.stocks[site].count_good_on(kind, arrival),

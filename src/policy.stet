@@ -28,7 +28,7 @@ pub data StockRule is Json {
   units: Count = 0,
   days_of_demand: Count = 0,
   min_days_left: Count = 0,
-  send: Send = :oldest,
+  send: Send? = none,
 }
 
 pub type Send = oldest | freshest
@@ -54,7 +54,7 @@ pub data Target {
   season: Season = all_year,
   units: Count,
   min_days_left: Size = 0,
-  send: Send = :oldest,
+  send: Send? = none,  // None if the rule doesn't say.
 }
 
 // Where a hospital sends its spare units once they have `days_left` or fewer.
@@ -111,6 +111,11 @@ pub fn ShelfPlan.target_on(self, day: Day) -> Target {
   // A unit that's old enough to return doesn't count, so that a fresher one is sent to relieve it.
   route = @return_route else return target
   Target { ..target, min_days_left: max(target.min_days_left, route.days_left + 1) }
+}
+
+// The oldest units would come straight back from a shelf that makes returns.
+pub fn ShelfPlan.send_on(self, day: Day) -> Send {
+  @target_on(day).send else (if @return_route is none { :oldest } else { :freshest })
 }
 
 fn Policy.add_stock_rule(edit self, place: Str, rule: StockRule, network: Network) {

@@ -73,6 +73,14 @@ test "a return takes as long as going by way of the center, unless its rule says
   ]
 }
 
+test "a shelf that makes returns is sent the freshest units, unless its rule says otherwise" {
+  sites = sample(
+    `"stock": [{}, {"hospitals": ["Town"], "send": "oldest"}], "returns": [{"to": "City", "days_left": 5}]`
+  ).policies[0].sites
+  expect [city, town, north].map(site => sites[site].shelves[o_neg].send_on(0))
+    == [:oldest, :oldest, :freshest]
+}
+
 test "units are returned to another hospital" {
   expect mistake(`"stock": [], "returns": [{"to": "center", "days_left": 1}]`)
     == `policy "trial", returns[0]: there's no hospital "center"`
