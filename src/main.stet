@@ -4,14 +4,17 @@ import cores
 import io
 import json
 import system
+import ./history
 import ./input { Invalid, PositiveCount }
 import ./outcome
 import ./report { Trial }
 import ./scenario { Scenario }
+import ./simulation
 
 // Simulates blood units between a center and its hospitals, to compare policies.
 type Command =
   | compare(scenario: cli.File, Compare)  // compare the scenario's policies
+  | trace(scenario: cli.File, Trace)      // print all that happens in one run, as CSV
 
 data Compare {
   seed: u32 = 1,             // the first run's seed
@@ -21,10 +24,17 @@ data Compare {
   csv: Bool,                 // print each run's totals as CSV, in place of the tables
 } where not (csv and (by_site or by_type)), "--csv can't be used with --by-site or --by-type"
 
+data Trace {
+  policy: Text,   // the policy to run
+  seed: u32 = 1,  // the run's seed
+  unit: u32?,     // follow only the unit with this number
+}
+
 Command is cli.Cli
 Compare is cli.Cli
+Trace is cli.Cli { policy as "--policy NAME" }
 
-// Why the command can't start, in words for the user.
+// Why the command can't be carried out, in words for the user.
 data Refusal { message: Text }
 
 fn main() -> u8 {
@@ -42,6 +52,7 @@ fn main() -> u8 {
 fn run(command: Command) {
   match command {
     :compare(file, options) => compare(read_scenario(file), options)
+    :trace(file, options) => print_history(read_scenario(file), options)
   }
 }
 
@@ -76,4 +87,24 @@ fn compare(scenario: Scenario, options: Compare) {
     if options.by_site { add("\n{report.by_site(scenario, trials)}") }
     if options.by_type { add("\n{report.by_type(scenario, trials)}") }
   })
+}
+
+fn print_history(scenario: Scenario, options: Trace) {
+  policy = scenario.policies.first_where(policy => policy.name == options.policy) else {
+    names = scenario.policies.map(policy => "\"{policy.name}\"").join(", ")
+    fail Refusal { message: "there's no policy \"{options.policy}\"; the scenario has {names}" }
+  }
+
+  var collected = 0
+  io.with_stdout(add => {
+    add(history.header())
+    simulation.run(scenario, policy, options.seed, (bank, events) => {
+      collected = bank.collected.size
+      add(history.day_as_csv(scenario.network, bank.today, events, options.unit))
+    })
+  })
+
+  if options.unit is some(id) and id >= collected {
+    fail Refusal { message: "there's no unit {id}; this run collects {collected}, numbered from 0" }
+  }
 }

@@ -90,6 +90,38 @@ test "the CSV has a row for each run, which doesn't depend on the other runs" wi
   })
 }
 
+test "a trace is of the same run that compare counts" with scenarios {
+  with_tool(() => {
+    rows = run_command("trace plan.json --policy trial --seed 5").stdout.lines().map(row => "{row}")
+    counted = rows.filter(row => row.starts_with("1970-"))
+    expect ["collected", "issued", "short", "uncovered"].map(
+      event => counted.count(row => row.contains(",{event},"))
+    ) == [381, 220, 37, 10]
+  })
+}
+
+test "a trace can follow one unit, from the warm-up on" with scenarios {
+  with_tool(() => {
+    rows = run_command("trace plan.json --policy bare --unit 0").stdout
+    expect rows.lines()[1..] == [
+      "1969-12-22,collected,center,,red,0,O-,1970-01-01,,",
+      "1970-01-02,discarded,center,,red,0,O-,1970-01-01,,",
+    ]
+  })
+}
+
+test "a trace refuses a policy or a unit that doesn't exist" with scenarios {
+  with_tool(() => {
+    expect run_command("trace plan.json --policy x") == CommandResult {
+      exit_code: 2,
+      stderr: "bloodplan: there's no policy \"x\"; the scenario has \"trial\", \"bare\"\n",
+    }
+
+    result = run_command("trace plan.json --policy bare --unit 9999")
+    expect result.exit_code == 2 and result.stderr.starts_with("bloodplan: there's no unit 9999;")
+  })
+}
+
 test "a mistake in the scenario is reported with its place" with scenarios {
   with_tool(() => {
     expect complaint(`["North"]`, `["Nort"]`)
