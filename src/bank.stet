@@ -19,12 +19,14 @@ pub data Discard { unit: Unit, site: Site, was_traveling: Bool }
 pub type Bank {
   pub readonly today: Day,
   pub readonly table: Compatibility,
-  pub readonly collected: List<Unit> = [],  // A unit's id is its position here.
+  pub readonly collected: List<Unit> = [],
   pub readonly stocks: List<Stock>,
   pub readonly traveling: List<Journey> = [],
   pub readonly issued: List<Issue> = [],
   pub readonly discarded: List<Discard> = [],
 }
+  claim every id, unit in @collected { unit.id == id }
+
   // Every collected unit is in exactly one state, and there are no other units.
   claim every unit: Unit {
     stocked_copies(@stocks, unit)
@@ -87,6 +89,10 @@ pub fn Bank.issue(edit self, site: Site, wanted: Kind, releases: [Release]) -> U
     none => identical(self, old self)
   }
 
+  claim if result is some(given) {
+    Rules { table: @table, releases, today: @today }.allow(wanted, given)
+  }
+
   // The patient only goes short if nothing is allowed, and nothing that's allowed was better.
   claim every unit: Unit {
     rules = Rules { table: @table, releases, today: @today }
@@ -141,8 +147,9 @@ pub fn Bank.next_day(edit self) -> List<Discard> {
 
 // Sends off the unit that's at this position on a shelf.
 pub fn Bank.ship(edit self, from: Site, kind: Kind, at: Size, to: Site, days: Size) -> Journey {
+  require from < @stocks.size
   claim result.from == from and result.to == to and result.due == @today + days
-  claim @traveling == old @traveling + [result]
+  claim @traveling == old @traveling + [result] and (old @stocks)[from].copies(result.unit) > 0
 
   journey = Journey { unit: @stocks[from].remove(kind, at), from, to, due: @today + days }
   @traveling.push(journey)
