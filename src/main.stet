@@ -69,9 +69,11 @@ fn read_scenario(file: cli.File) -> Scenario {
 }
 
 fn describe(error: json.Error, source: [u8]) -> Text {
-  line = error.offset.map(offset => "line {source[..offset].count(byte => byte == '\n') + 1}: ")
+  line =
+    error.offset.map(offset => "line {source[..offset].count(byte => byte == '\n') + 1}: ") else ""
   path = if error.path.is_empty() { "" } else { "{error.path}: " }
-  "{line else ""}{path}{error.reason}"
+  reason = "{error.reason}"
+  "{line}{path}{reason.trim_prefix(line)}"  // Some reasons begin with the line themselves.
 }
 
 fn compare(scenario: Scenario, options: Compare) {

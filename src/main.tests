@@ -128,6 +128,8 @@ test "a mistake in the scenario is reported with its place" with scenarios {
       == "bloodplan: bad.json: closures[0]: there's no hospital \"Nort\"\n"
     expect complaint(`"shipping_days": 1`, `"shipping_days": -1`)
       == "bloodplan: bad.json: line 12: hospitals[1].shipping_days: must be 0 to 1000000\n"
+    expect complaint(`"stock": []`, `"stock": [{"unit": 1}]`)
+      == "bloodplan: bad.json: line 18: policies[0].stock[0].unit: unit isn't allowed here. Did you mean units?\n"
     expect complaint(`"days": 60,`, `"days": 60`).starts_with("bloodplan: bad.json: line 2: ")
   })
 }
