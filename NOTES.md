@@ -13,3 +13,20 @@
 5. No patient goes short while the hospital holds a unit that the table and the policy allow them.
 6. Nothing leaves or arrives by a closed road, or arrives before its shipping time is up.
 7. Comparisons are fair: a seed gives every policy the same donations, patients and closures, every time.
+
+## Other rules that a user would notice
+- A shelf life of N days means that a unit is good on the day it's collected and for N days more. It can be shipped that same day, since testing time isn't modeled.
+- All of a day's exact matches are issued before any substitute. Patients are then taken in a random order.
+- A patient gets what there is. The rest is a shortage, and isn't carried over to the next day.
+- Between substitutes that expire on the same day, the one that `accepts` lists first is used.
+- The center never sends a unit that would expire before it's due, and never fills an order with another type.
+- Units that are on their way count toward a level, if they're due no later than today's shipment would be.
+- When the center is short, it deals units one at a time to the shelf that's emptiest for its level. A tie goes to the farthest hospital, and then to the one that's listed first.
+- If the center has nothing as fresh as a rule asks, it fills any gap on the shelf with its freshest units.
+- A shelf above its level, as when a season ends, keeps its units until they're used, returned or expired.
+- A return needs the roads at both ends to be open when it leaves. Units that couldn't arrive in date stay behind, and don't count as cover for those that go.
+- A return rule that names no `hospitals` skips the hospital that it sends to.
+- A closure that begins in its season runs its full length, even past the season's end.
+- A unit that expires on the road counts against the hospital that it was going to.
+- In the table by type, needs and shortages count for the patient's type, and the rest for the unit's.
+- Numbers in a scenario, the level of one shelf and `--runs` are each at most 1,000,000, so that nothing can overflow. No hospital may be named "center".

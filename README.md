@@ -1,3 +1,99 @@
 # Blood Shelf Life Planner
 
-Simulates dated blood units moving between a center and its hospitals, to compare stocking, substitution and return policies.
+`bloodplan` simulates dated blood units moving between a center and its hospitals. You describe your network and some policies for stocking, substitution and returns. It runs each policy on the same seeded days, and compares shortages, expired units, shipments and use of the scarcest types.
+
+## Running it
+
+```
+stet release -o out/bloodplan
+out/bloodplan compare examples/manitoba.json
+```
+```
+2027-07-01 to 2028-06-29, after 1,095 days of warm-up. Means of 20 runs, with seeds 1 to 20.
+Scarce types: red cells O-.
+
+                            lean     deep  save O-   rotate   weekly
+Units needed             13035.9  13035.9  13035.9  13035.9  13035.9
+Units short                178.9     94.6    103.6     83.5    103.6
+  in the worst run           266      166      168      161      183
+Patients short             117.8     58.2     69.2     51.5     65.4
+Hospital days uncovered    174.1     45.0     69.5     36.9     97.5
+Units expired             1133.1   1038.5   1046.1   1035.6   1055.9
+  at the center             36.5      0.4      0.4      0.4      0.4
+Shipments                  992.8   1009.8   1010.0   1172.8    718.1
+Units returned               0.0      0.0      0.0    204.2    174.2
+Substitutes issued         326.5    148.3    120.5    145.9    166.3
+Scarce units issued       1067.9   1023.6   1015.8   1041.8   1033.3
+  as substitutes           126.4     71.4     45.1     79.4     80.7
+Scarce units expired        10.8     59.6     66.0     40.4     49.1
+
+On hand at the start      1186.9   1145.9   1149.9   1174.6   1179.7
++ collected              14004.3  14004.3  14004.3  14004.3  14004.3
+- issued                 12857.0  12941.3  12932.3  12952.4  12932.3
+- discarded               1133.1   1038.5   1046.1   1035.6   1055.9
+= stocked at the end      1194.5   1163.4   1168.7   1181.9   1172.9
+  and traveling              6.6      7.1      7.2      9.0     23.0
+```
+
+The example's numbers are invented, and its substitution table isn't clinical advice.
+
+- **Hospital days uncovered** counts the days on which a hospital had nothing to give one of the types in its demand, whether or not such a patient came. It shows the risk at a hospital too small to have many shortages.
+- **A shipment** is all that leaves one site for another on one day, including returns.
+- If much more is stocked at the end than was on hand at the start, a surplus was still building up and expiry is understated. Lengthen `warm_up_days`.
+
+| Command | What it prints |
+|-|-|
+| `out/bloodplan compare examples/manitoba.json --by-site --by-type` | More tables, for each hospital and each blood type |
+| `out/bloodplan compare examples/manitoba.json --seed 100 --runs 50 --csv` | The exact totals of each run, as CSV |
+| `out/bloodplan trace examples/manitoba.json --policy rotate --seed 2` | Every event of one run, with its warm-up, as CSV |
+| `out/bloodplan trace examples/manitoba.json --policy rotate --unit 44797` | One unit's history, here by way of Gillam and back to Winnipeg |
+
+It exits with 2 for a mistake in the command or the scenario, and with 3 if its output couldn't be written. The example takes about a second. A national network, with 300 hospitals and 800,000 units a year, takes about 17 seconds of one core for each run.
+
+## Writing a scenario
+
+Start from [examples/manitoba.json](examples/manitoba.json). A field that's shown here with `=` or `?` may be left out, and an unknown field is refused.
+
+| Part | Fields |
+|-|-|
+| The file | `start` (a date), `days`, `products`, `hospitals`, `policies`, `closures` = none, and `warm_up_days` = 365, or the longest shelf life if that's more. The warm-up begins with empty shelves, ends at `start`, and isn't counted. |
+| A product | `name`, `shelf_life_days`, `types`, and `scarce`, a list of its types = those with the least collected for what's needed. |
+| A type | `name`, `collected_per_day`, `patient_share` = 0, and `accepts` = none. `accepts` is your table: the other types that a patient of this type may be given. Nothing is built in or inferred. |
+| A hospital | `name`, `shipping_days` from the center, and a list of `demand`. |
+| A demand | `product`, `patients_per_day`, `units_per_patient` = 1, and `type`?. Without a type, patients are divided in proportion to `patient_share`. |
+| A closure | `hospitals`, `season` = all year, `chance_per_day` = 1, and `days` = 1. On each open day in season, the road closes by that chance, for that many days. So with just a season, it's closed throughout. |
+| A season | `from` and `to`, such as `"12-01"` and `"03-31"`, both included, every year. |
+| A policy | `name`, and lists of rules: `stock`, `reserve`?, `returns`? and `schedule`?. |
+
+Rates are means, and each day's count is drawn from a Poisson distribution.
+
+### Policy rules
+
+A `stock`, `reserve` or `returns` rule can be limited by `hospitals`, `product` and `types`, and otherwise covers them all. Where rules of one sort overlap, the last one replaces the others.
+
+| Rule | What it does |
+|-|-|
+| `stock` | Keeps each shelf, which is one type at one hospital, at the larger of `units` = 0 and `days_of_demand` = 0, rounded up. With `season`?, it only applies then. Only units that will have `min_days_left` = 0 when a shipment arrives count toward the level. `send` is `"oldest"` or `"freshest"`, and by default is freshest only for a shelf that makes returns. A shelf with no rule isn't stocked. |
+| `reserve` | Keeps these types for their own patients, or only until a unit has `until_days_left`? or fewer. `"reserve": [{}]` turns substitution off. With no rule, the whole table is used. |
+| `returns` | Sends units with `days_left` or fewer `to` another hospital, once the center has replaced them. The trip takes `shipping_days` = the two hospitals' shipping days together. |
+| `schedule` | Ships to `hospitals` = all, and sends their returns, only on `weekdays`, such as `["mon", "thu"]`. With no rule, that's every day. A trip that a closure stops is made when the road reopens. |
+
+Each day, expired units are discarded, donations come in, shipments arrive, returns leave, the center restocks, and then patients are treated. A shipment of 0 days is in time for them. A closed road stops departures, and holds up units that are already on their way, which may expire there. [NOTES.md](NOTES.md) has the finer rules.
+
+## What's proved, and what's tested
+
+Proved, for any policy and any days:
+- Every collected unit is in exactly one state: stocked, traveling, issued or discarded.
+- No unit is issued after its expiry, or against the compatibility table. None is discarded before it has expired.
+- Each unit that's issued is an exact match if the hospital has one, and otherwise a substitute that the policy allows. Either way, no other such unit there expires sooner. A request for a unit is only refused if the hospital has none that's allowed.
+- No unit arrives before it's due, or by a closed road, and none is sent that would expire before it's due.
+- A return never takes a shelf below the level that it's given to keep.
+
+Only tested:
+- Reading the file, which includes turning your names into that table and working out levels, reserves and shipping times.
+- The random draws, and that every policy gets the same ones.
+- The order of the day, including that every patient's units are requested and that nothing leaves by a closed road.
+- How the center chooses and shares out units, and which are returned.
+- The counts, the tables and the CSV.
+
+The tests check every event of generated policies against the rules, and work out the example's totals again from its trace. Indexes and arithmetic that aren't proved safe are checked as the program runs.
