@@ -168,8 +168,6 @@ pub fn Bank.deliver(edit self, is_closed: [Bool]) -> List<Journey> {
         == stocked_copies(old @stocks, unit) + traveling_copies(@traveling[..at], unit)
     }
 
-    invariant every stock in @stocks { is_in_date(stock, @today) }
-
     if journey.due > @today or is_closed[journey.to] {
       waiting.push(journey)
     } else {

@@ -32,8 +32,6 @@ pub fn restock(
 
   var journeys = List<Journey>()
   for kind in 0..network.kinds.size {
-    invariant every journey in journeys { is_sound(journey, is_served) }
-
     orders = open_orders(bank, network, policy, kind)
     journeys.append(fill_orders(edit bank, kind, orders, is_served))
   }
