@@ -159,7 +159,8 @@ pub fn Bank.ship(edit self, from: Site, kind: Kind, at: Size, to: Site, days: Si
 // Stocks the units that are due, and returns their journeys. Those whose road is closed wait.
 pub fn Bank.deliver(edit self, is_closed: [Bool]) -> List<Journey> {
   claim every journey in result { journey.due <= @today and is_closed.get(journey.to) == false }
-  claim every journey in @traveling { journey.due > @today or is_closed.get(journey.to) == true }
+  claim @traveling
+    == (old @traveling).filter(journey => journey.due > @today or is_closed.get(journey.to) == true)
 
   var arrived = List<Journey>(), waiting = List<Journey>()
   for at, journey in @traveling {
