@@ -4,6 +4,7 @@
 - **Is a unit good on its expiry date?** We assume so. It's discarded the next morning.
 - **May a policy keep a scarce type as a last resort?** That would pass over an acceptable substitute that expires sooner, against "earliest expiry first". So a policy can only take a type out of use as a substitute, either always or until a unit is near its expiry.
 - **Does "earliest expiry first" bind shipping too?** We read it as a rule for issuing to patients. The center ships its oldest units by default, but a policy may send the freshest to a remote hospital.
+- **Should a closure in the middle of a trip delay it?** We assume not, since a scenario doesn't say where on the way a road shuts. A four-day trip whose road is closed on its three middle days arrives on time, and so does a return whose own hospital's road closes after it has left. If such trips are really held up, shortages at distant hospitals are understated.
 
 ## Rules that must always hold
 1. No patient is given an expired unit.
@@ -11,7 +12,7 @@
 3. A patient gets their own type if it's on the shelf, and otherwise a substitute. Either way, it's the unit that expires first.
 4. Every collected unit is in exactly one state: stocked, traveling, issued or discarded.
 5. No patient goes short while the hospital holds a unit that the table and the policy allow them.
-6. Nothing leaves or arrives by a closed road, or arrives before its shipping time is up.
+6. Nothing leaves on a day when the road at either end is closed. Nothing arrives before its shipping time is up, or on a day when the road at the far end is closed.
 7. Comparisons are fair: a seed gives every policy the same donations, patients and closures, every time.
 
 ## Other rules that a user would notice

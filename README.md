@@ -78,7 +78,9 @@ A `stock`, `reserve` or `returns` rule can be limited by `hospitals`, `product` 
 | `returns` | Sends units with `days_left` or fewer `to` another hospital, once the center has replaced them. The trip takes `shipping_days` = the two hospitals' shipping days together. |
 | `schedule` | Ships to `hospitals` = all, and sends their returns, only on `weekdays`, such as `["mon", "thu"]`. With no rule, that's every day. A trip that a closure stops is made when the road reopens. |
 
-Each day, expired units are discarded, donations come in, shipments arrive, returns leave, the center restocks, and then patients are treated. A shipment of 0 days is in time for them. A closed road stops departures, and holds up units that are already on their way, which may expire there. [NOTES.md](NOTES.md) has the finer rules.
+Each day, expired units are discarded, donations come in, shipments arrive, returns leave, the center restocks, and then patients are treated. A shipment of 0 days is in time for them.
+
+Each hospital has one road, and the center is never closed. A unit only leaves on a day when the roads at both ends are open. Once it's due, it waits for as long as the road at the far end is closed, and may expire there. No other closure delays it: neither one that's over by the day it's due, nor one at the hospital that it has left. [NOTES.md](NOTES.md) has the finer rules.
 
 ## What's proved, and what's tested
 

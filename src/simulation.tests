@@ -1,4 +1,4 @@
-import ./samples { city, north, o_neg, o_pos, sample, town }
+import ./samples { city, north, o_neg, o_pos, sample, sample_text, town }
 
 fn day(
   collected: List<Size> = [0, 0, 0],
@@ -10,7 +10,10 @@ fn day(
 
 // Plays these days from day 0, and returns what happened at one site on each.
 fn diary(rules: Str, site: Site, days: [Conditions]) -> List<Text> {
-  scenario = sample(rules)
+  diary_of(sample(rules), site, days)
+}
+
+fn diary_of(scenario: Scenario, site: Site, days: [Conditions]) -> List<Text> {
   var simulation = Simulation(scenario.network, scenario.policies[0], 0)
   days.map(
     conditions => simulation.play_day(conditions).filter_map(event => event.note(site)).join(", ")
@@ -48,6 +51,30 @@ test "a closed road stops departures and holds up arrivals" {
     == ["uncovered", "sent 0, uncovered", "uncovered", "uncovered", "got 0"]
 }
 
+test "a closure that ends before a unit is due doesn't delay it" {
+  far = sample_text(north_keeps_two).replace(`"shipping_days": 2`, `"shipping_days": 4`)
+  days = [day([1, 0, 0])] + List.filled(3, day(closed: [north])) + [day()]
+  expect diary_of(Scenario.read(far), north, days)
+    == ["sent 0, uncovered", "uncovered", "uncovered", "uncovered", "got 0"]
+}
+
+// Unless a road is closed, North returns unit 0 on day 4, and it gets to Town on day 7. This closes
+// one road on some days, and returns Town's diary from day 4.
+fn return_to_town(road: Site, closed_on: [Day]) -> List<Text> {
+  rules =
+    `"stock": [{"hospitals": ["North"], "units": 1}], "returns": [{"to": "Town", "days_left": 6}]`
+  var days = [day([1, 0, 0]), day([1, 0, 0])] + List.filled(7, day())
+  for closed in closed_on { days[closed].is_closed[road] = true }
+  copy diary(rules, town, days)[4..]
+}
+
+test "a return needs both roads on the day that it leaves, and the far one once it's due" {
+  expect return_to_town(each(north, town), [4]) == ["", "sent 0", "", "", "got 0"]
+  expect return_to_town(north, [5, 6, 7]) == ["sent 0", "", "", "got 0", ""]
+  expect return_to_town(town, [5, 6]) == ["sent 0", "", "", "got 0", ""]
+  expect return_to_town(town, [7]) == ["sent 0", "", "", "", "got 0"]
+}
+
 test "a unit with a shelf life of 10 days is discarded 11 days after it's collected" {
   entries = diary(north_keeps_two, north, [day([1, 0, 0])] + List.filled(11, day()))
   expect entries[10] == "" and entries[11] == "discarded 0, uncovered"
@@ -69,6 +96,29 @@ test "a reserved unit becomes a substitute when it's near its expiry" {
     == ["sent 0, got 0, uncovered, short 1", "issued 0"]
 }
 
+test "each hospital goes by its own reserves" {
+  rules =
+    `"stock": [{"hospitals": ["City", "Town"], "units": 1}], "reserve": [{"hospitals": ["HERE"]}]`
+  patients = [city, town].map(site => Patient { site, kind: o_pos, units: 1 })
+  days = [day([2, 0, 0]), day(patients: patients)]
+  expect diary(rules.replace("HERE", "City"), city, days)[1] == "uncovered, short 1"
+  expect diary(rules.replace("HERE", "City"), town, days)[1] == "got 0, issued 0"
+  expect diary(rules.replace("HERE", "Town"), city, days)[1] == "issued 1"
+  expect diary(rules.replace("HERE", "Town"), town, days)[1] == "got 0, short 1"
+}
+
+test "a hospital isn't uncovered for a type that it never needs" {
+  only_o_pos = sample_text(`"stock": [{"hospitals": ["City"], "types": ["O+"], "units": 1}]`)
+  days = [day([0, 1, 0])]
+  expect diary_of(Scenario.read(only_o_pos), city, days) == ["sent 0, got 0, uncovered"]
+
+  no_share = only_o_pos.replace(`"patient_share": 1`, `"patient_share": 0`)
+  expect diary_of(Scenario.read(no_share), city, days) == ["sent 0, got 0"]
+
+  no_patients = only_o_pos.replace(`"patients_per_day": 0.1`, `"patients_per_day": 0`)
+  expect diary_of(Scenario.read(no_patients), north, days) == [""]
+}
+
 test "an aging unit is relieved, returned, and issued at the busy hospital" {
   rules =
     `"stock": [{"hospitals": ["North"], "units": 1}], "returns": [{"to": "City", "days_left": 6}]`
@@ -77,6 +127,20 @@ test "an aging unit is relieved, returned, and issued at the busy hospital" {
   expect diary(rules, north, days)[..5]
     == ["sent 0, uncovered", "uncovered", "got 0, sent 1", "", "got 1"]
   expect diary(rules, city, days)[4..] == ["sent 0, uncovered", "uncovered", "got 0, issued 0"]
+}
+
+test "a return leaves the level of today's season" {
+  // Town's level is 1 on day 0 and from day 5, and 2 between. Any unit is old enough to return.
+  rules = `
+    "stock": [
+      {"hospitals": ["Town"], "units": 1},
+      {"hospitals": ["Town"], "units": 2, "season": {"from": "01-02", "to": "01-05"}}
+    ],
+    "returns": [{"to": "North", "days_left": 10}]
+    `
+  days = [day([2, 0, 0])] + List.filled(5, day())
+  expect diary(rules, town, days) == ["sent 1", "got 1, sent 0", "got 0", "", "", ""]
+  expect diary(rules, north, days).map(entry => entry.count("sent")) == [0, 0, 0, 0, 0, 1]
 }
 
 test "shipments keep to their weekdays, and one that's missed goes when the road reopens" {
