@@ -1,56 +1,20 @@
-// Runs generated policies, and checks each event against the rules in NOTES.md. The auditor keeps
-// its own record of every unit, and knows the sample scenario by heart, so it shares no logic with
-// the program.
-import ./samples { city, north, o_neg, o_pos, sample }
-import ./simulation { Event, Simulation }
+// Runs generated scenarios, and checks each event against the rules in NOTES.md. The auditor keeps
+// its own record of every unit, and goes by the plan and not by what the program read, so it shares
+// only the random draws with the program.
+import ./plans { Plan, kind_count }
+import ./scenario { Scenario }
+import ./simulation { Event }
 import ./stock { Unit }
 import ./world { Conditions, World }
-
-const shipping_days = [0, 0, 1, 2]  // By site. Site 0 is the center.
-const shelf_lives = [10, 10, 3]     // By kind.
-
-type Few = Int where 0 <= it <= 6
-type Reserve = nothing | always | until(Few)
-
-data Choices {
-  level: Few,
-  min_days_left: Few,
-  sends_freshest: Bool,
-  reserve: Reserve,        // Of O-.
-  return_days_left: Few?,  // To City.
-  is_weekly: Bool,         // North is served on Thursdays.
-  closes_city: Bool,       // For three days in every eleven.
-}
-
-fn Choices.rules(self) -> Text {
-  send = if @sends_freshest { "freshest" } else { "oldest" }
-  var rules =
-    "\"stock\": [\{\"units\": {@level}, \"min_days_left\": {@min_days_left}, \"send\": \"{send}\"}]"
-  match @reserve {
-    :nothing => {}
-    :always => rules += `, "reserve": [{"types": ["O-"]}]`
-    :until(days) => rules += ", \"reserve\": [\{\"types\": [\"O-\"], \"until_days_left\": {days}}]"
-  }
-
-  if @return_days_left is some(days) {
-    rules += ", \"returns\": [\{\"to\": \"City\", \"days_left\": {days}}]"
-  }
-
-  if @is_weekly {
-    rules += `, "schedule": [{"hospitals": ["North"], "weekdays": ["thu"]}]`
-  }
-
-  rules
-}
 
 type State = stocked(site: Int) | traveling(to: Int, due: Int) | gone
 data Record { unit: Unit, state: State }
 
 type Auditor {
-  choices: Choices,
+  plan: Plan,
   today: Int = -1,
   records: List<Record> = [],
-  last_trip_north: Int = -1,
+  awaiting_trips: Set<Int> = Set(),
 }
 
 fn Auditor.shelf(self, site: Int, kind: Int) -> List<Unit> {
@@ -59,15 +23,13 @@ fn Auditor.shelf(self, site: Int, kind: Int) -> List<Unit> {
     .map(record => record.unit)
 }
 
-// The units that a patient may have. The table only lets O+ patients take O-.
+// The units that a patient may have.
 fn Auditor.candidates(self, site: Int, wanted: Int) -> List<Unit> {
   exact = @shelf(site, wanted)
-  if not exact.is_empty() or wanted != o_pos { return exact }
-  @shelf(site, o_neg).filter(unit => match @choices.reserve {
-    :nothing => true
-    :always => false
-    :until(days) => unit.expires <= @today + days
-  })
+  if not exact.is_empty() { return exact }
+  @plan.kinds[wanted].accepts
+    .flat_map(kind => @shelf(site, kind))
+    .filter(unit => @plan.releases(site, unit.kind, unit.expires - @today))
 }
 
 fn Auditor.move(edit self, unit: Unit, from: State, to: State) {
@@ -77,19 +39,25 @@ fn Auditor.move(edit self, unit: Unit, from: State, to: State) {
 
 fn Auditor.check_day(edit self, conditions: Conditions, events: [Event]) {
   @today += 1
-  var is_served = conditions.is_closed.map(is_closed => not is_closed)
-  if @choices.is_weekly and @last_trip_north >= @today - @today % 7 { is_served[north] = false }
-  if is_served[north] { @last_trip_north = @today }
-
-  var treated = 0
-  for event in events {
-    @check(event, conditions.is_closed, is_served)
-    if event is :issued(_, _, _) { treated += 1 }
-    if event is :short(patient) { treated += patient.units }
+  var is_served = List<Bool>()
+  for site, is_closed in conditions.is_closed {
+    if @plan.is_scheduled(site, @today) { _ = @awaiting_trips.add(site) }
+    is_served.push(not is_closed and @awaiting_trips.swap_remove(site))
   }
 
-  expect treated == conditions.patients.sum(patient => patient.units)
-  expect events.count(event => event is :collected(_)) == conditions.collected.sum()
+  var treated = List<(Int, Int)>()  // The site and the patient's kind, for each unit.
+  for event in events {
+    @check(event, conditions.is_closed, is_served)
+    if event is :issued(site, wanted, _) { treated.push((site, wanted)) }
+    if event is :short(patient) { treated.grow_by(patient.units, (patient.site, patient.kind)) }
+  }
+
+  var needed = List<(Int, Int)>()
+  for patient in conditions.patients { needed.grow_by(patient.units, (patient.site, patient.kind)) }
+  expect treated.sorted() == needed.sorted()
+  for kind, count in conditions.collected {
+    expect events.count(event => event is :collected(unit) and unit.kind == kind) == count
+  }
 
   // Nothing is left that should have been discarded or delivered.
   for record in @records {
@@ -97,9 +65,9 @@ fn Auditor.check_day(edit self, conditions: Conditions, events: [Event]) {
     if record.state is :traveling(to, due) { expect due > @today or conditions.is_closed[to] }
   }
 
-  for site in 1..4 {
+  for site in 1..@plan.sites.size {
     if is_served[site] {
-      for kind in 0..3 { @check_level(site, kind, events) }
+      for kind in 0..kind_count { @check_level(site, kind, events) }
     }
   }
 }
@@ -107,7 +75,7 @@ fn Auditor.check_day(edit self, conditions: Conditions, events: [Event]) {
 // If the center still has a unit that could get to a hospital, that hospital was brought up to its
 // level before the day's patients came.
 fn Auditor.check_level(self, site: Int, kind: Int, events: [Event]) {
-  arrival = @today + shipping_days[site]
+  arrival = @today + @plan.sites[site].shipping_days
   if not @shelf(0, kind).any(unit => unit.expires >= arrival) { return }
 
   held = @records.count(
@@ -123,25 +91,29 @@ fn Auditor.check_level(self, site: Int, kind: Int, events: [Event]) {
       and unit.kind == kind
       and unit.expires >= arrival
   )
-  expect held + used >= @choices.level
+  expect held + used >= @plan.level(site, kind, @today).units
 }
 
 fn Auditor.check(edit self, event: Event, is_closed: [Bool], is_served: [Bool]) {
   match event {
     :collected(unit) => {
-      expect unit.id == @records.size and unit.expires == @today + shelf_lives[unit.kind]
+      expect unit.id == @records.size
+        and unit.expires == @today + @plan.kinds[unit.kind].shelf_life_days
       @records.push(Record { unit, state: :stocked(0) })
     }
     :shipped(trip) => {
-      due = @today + shipping_days[trip.from] + shipping_days[trip.to]
+      due = @today + @plan.trip_days(trip.from, trip.to, trip.unit.kind)
       expect not is_closed[trip.from] and not is_closed[trip.to] and trip.unit.expires >= due
       @move(trip.unit, :stocked(trip.from), :traveling(trip.to, due))
       if trip.from == 0 {
         expect is_served[trip.to]
       } else {
-        expect is_served[trip.from] and trip.to == city
-        expect @choices.return_days_left is some(days) and trip.unit.expires <= @today + days
-        expect @shelf(trip.from, trip.unit.kind).size >= @choices.level
+        expect is_served[trip.from]
+        expect @plan.sites[trip.from].shelves[trip.unit.kind].returns is some(rule)
+          and trip.to == rule.to
+          and trip.unit.expires <= @today + rule.days_left
+        expect @shelf(trip.from, trip.unit.kind).count(unit => unit.expires >= due)
+          >= @plan.level(trip.from, trip.unit.kind, @today).units
       }
     }
     :arrived(trip) => {
@@ -167,21 +139,22 @@ fn Auditor.check(edit self, event: Event, is_closed: [Bool], is_served: [Bool]) 
     }
     :short(patient) => expect @candidates(patient.site, patient.kind).is_empty()
     :uncovered(site) => {
-      kinds: List<Int> = if site == city { [o_neg, o_pos] } else { [o_neg] }
-      expect kinds.any(kind => @candidates(site, kind).is_empty())
+      shelves = @plan.sites[site].shelves
+      expect any kind, shelf in shelves {
+        shelf.patients_per_day > 0.0 and @candidates(site, kind).is_empty()
+      }
     }
   }
 }
 
-test "every policy keeps the rules" (choices: Choices, seed: u32) {
-  scenario = sample(choices.rules())
-  var world = World(scenario.network, scenario.closures, seed)
-  var simulation = Simulation(scenario.network, scenario.policies[0], 0)
-  var auditor = Auditor { choices }
+test "every policy keeps the rules, on any network" (seed: u32) {
+  plan = Plan.draw()
+  scenario = Scenario.read(plan.file())
+  var auditor = Auditor { plan }
 
-  for day in 0..30 {
-    var conditions = world.draw(day)
-    conditions.is_closed[city] = choices.closes_city and day % 11 >= 8
-    auditor.check_day(conditions, simulation.play_day(conditions))
-  }
+  // This world never meets the policy, so the run has to be on the days that the seed alone gives.
+  var world = World(scenario.network, scenario.closures, seed)
+  simulation.run(scenario, scenario.policies[0], seed, (bank, events) => {
+    auditor.check_day(world.draw(bank.today), events)
+  })
 }
