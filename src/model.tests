@@ -1,0 +1,184 @@
+// A slow, plain simulation, written from README.md and NOTES.md. The audit says that nothing
+// forbidden happens. This says exactly what does, down to how each tie is broken.
+import ./bank { Discard, Journey }
+import ./plans { Plan, kind_count }
+import ./scenario { Scenario }
+import ./simulation { Event }
+import ./stock { Unit }
+import ./world { Conditions, Patient, World }
+
+type Model {
+  plan: Plan,
+  stocks: List<List<Unit>>,  // For each site, in the order that they came.
+  last_trips: List<Int>,     // For each site.
+  traveling: List<Journey> = [],
+  today: Int = -1,
+  next_id: Size = 0,
+  events: List<Event> = [],
+}
+
+fn Model.play_day(edit self, conditions: Conditions) -> List<Event> {
+  @today += 1
+  @expire()
+  @collect(conditions.collected)
+  @deliver(conditions.is_closed)
+
+  var served = List<Int>()
+  for site in 1..@plan.sites.size {
+    is_due = any day in @last_trips[site] + 1..=@today { @plan.is_scheduled(site, day) }
+    if not is_due or conditions.is_closed[site] { continue }
+    served.push(site)
+    @last_trips[site] = @today
+    for kind in 0..kind_count { @send_back(site, kind, conditions.is_closed) }
+  }
+
+  for kind in 0..kind_count { @restock(served, kind) }
+  @deliver(conditions.is_closed)
+  @check_cover()
+  @treat(conditions.patients)
+  replace(edit @events, [])
+}
+
+fn Model.expire(edit self) {
+  for site in 0..@plan.sites.size {
+    expired = @stocks[site].filter(unit => unit.expires < @today)
+    for unit in expired.sorted_by(unit => unit.kind) {
+      @stocks[site].retain(other => other != unit)
+      @events.push(:discarded(Discard { unit, site, was_traveling: false }))
+    }
+  }
+
+  for trip in @traveling.filter(trip => trip.unit.expires < @today) {
+    @traveling.retain(other => other != trip)
+    @events.push(:discarded(Discard { unit: trip.unit, site: trip.to, was_traveling: true }))
+  }
+}
+
+fn Model.collect(edit self, counts: [Size]) {
+  for kind, count in counts {
+    for _ in 0..count {
+      unit = Unit { id: @next_id, kind, expires: @today + @plan.kinds[kind].shelf_life_days }
+      @next_id += 1
+      @stocks[0].push(unit)
+      @events.push(:collected(unit))
+    }
+  }
+}
+
+fn Model.deliver(edit self, is_closed: [Bool]) {
+  for trip in @traveling.filter(trip => trip.due <= @today and not is_closed[trip.to]) {
+    @traveling.retain(other => other != trip)
+    @stocks[trip.to].push(trip.unit)
+    @events.push(:arrived(trip))
+  }
+}
+
+// The units on a shelf that will still be good on a day, oldest first.
+fn Model.good_on(self, site: Int, kind: Int, day: Int) -> List<Unit> {
+  @stocks[site]
+    .filter(unit => unit.kind == kind and unit.expires >= day)
+    .sorted_by(unit => unit.expires)
+}
+
+fn Model.ship(edit self, unit: Unit, from: Int, to: Int) {
+  trip = Journey { unit, from, to, due: @today + @plan.trip_days(from, to, unit.kind) }
+  @stocks[from].retain(other => other != unit)
+  @traveling.push(trip)
+  @events.push(:shipped(trip))
+}
+
+fn Model.send_back(edit self, site: Int, kind: Int, is_closed: [Bool]) {
+  rule = @plan.sites[site].shelves[kind].returns else return
+  if is_closed[rule.to] { return }
+
+  fit = @good_on(site, kind, @today + @plan.trip_days(site, rule.to, kind))
+  spare = max(fit.size - @plan.level(site, kind, @today).units, 0)
+  for unit in fit[..spare] {
+    if unit.expires <= @today + rule.days_left { @ship(unit, site, rule.to) }
+  }
+}
+
+fn Model.restock(edit self, served: [Int], kind: Int) {
+  loop {
+    offers = served.filter_map(site => @offer(site, kind).map(unit => (site, unit)))
+    (to, sent) = offers.min_by(((site, _)) => {
+      fullness = F64(@expected(site, kind, 0)) / F64(@plan.level(site, kind, @today).units)
+      (fullness, -@plan.sites[site].shipping_days, site)
+    }) else return
+
+    @ship(sent, 0, to)
+  }
+}
+
+// How many units with this many days left a hospital will have, when today's shipment is due.
+fn Model.expected(self, site: Int, kind: Int, days_left: Int) -> Int {
+  arrival = @today + @plan.sites[site].shipping_days
+  coming = @traveling.filter(trip => trip.to == site and trip.due <= arrival).map(trip => trip.unit)
+  (@stocks[site] + coming).count(unit => unit.kind == kind and unit.expires >= arrival + days_left)
+}
+
+// The next unit that the center would send to this shelf, if no other wanted it.
+fn Model.offer(self, site: Int, kind: Int) -> Unit? {
+  level = @plan.level(site, kind, @today)
+  returns = @plan.sites[site].shelves[kind].returns
+  days_left = max(level.min_days_left, returns.map(rule => rule.days_left + 1) else 0)
+  if @expected(site, kind, days_left) >= level.units { return none }
+
+  arrival = @today + @plan.sites[site].shipping_days
+  fresh = @good_on(0, kind, arrival + days_left)
+  if fresh.is_empty() {
+    if @expected(site, kind, 0) >= level.units { return none }
+    return @good_on(0, kind, arrival).last()
+  }
+
+  sends_freshest = level.sends_freshest else (returns is not none)
+  if sends_freshest { fresh.last() } else { fresh.first() }
+}
+
+// The unit that a patient would get next.
+fn Model.best(self, site: Int, wanted: Int) -> Unit? {
+  substitutes = @plan.kinds[wanted].accepts
+    .flat_map(kind => @good_on(site, kind, @today))
+    .filter(unit => @plan.releases(site, unit.kind, unit.expires - @today))
+  (@good_on(site, wanted, @today) + substitutes.sorted_by(unit => unit.expires)).first()
+}
+
+fn Model.check_cover(edit self) {
+  for site, hospital in @plan.sites {
+    is_covered = every kind, shelf in hospital.shelves {
+      shelf.patients_per_day == 0.0 or @best(site, kind) is not none
+    }
+
+    if not is_covered { @events.push(:uncovered(site)) }
+  }
+}
+
+fn Model.treat(edit self, take patients: List<Patient>) {
+  for takes_substitutes in [false, true] {
+    for edit patient in patients {
+      while patient.units > 0 and @best(patient.site, patient.kind) is some(unit) {
+        if unit.kind != patient.kind and not takes_substitutes { break }
+        @stocks[patient.site].retain(other => other != unit)
+        @events.push(:issued(patient.site, patient.kind, unit))
+        patient.units -= 1
+      }
+
+      if takes_substitutes and patient.units > 0 { @events.push(:short(patient)) }
+    }
+  }
+}
+
+test "every day's events are those of a plain model" (seed: u32) {
+  plan = Plan.draw()
+  scenario = Scenario.read(plan.file())
+  var world = World(scenario.network, scenario.closures, seed)
+  var model = Model {
+    stocks: List.filled(plan.sites.size, List<Unit>()),
+    last_trips: List.filled(plan.sites.size, -1),
+    plan,
+  }
+
+  simulation.run(scenario, scenario.policies[0], seed, (bank, events) => {
+    expect events == model.play_day(world.draw(bank.today))
+  })
+}
