@@ -54,6 +54,14 @@ test "a closure that begins in its season lasts its full length" {
   expect road(drawn, 1) == ".####..."
 }
 
+test "closures that overlap each run their own course" {
+  drawn = days(8, 1, [
+    Closure { sites: [1, 2], season: in_january(2, 2), chance_per_day: 1.0, days: 3 },
+    Closure { sites: [2, 3, 3], season: in_january(4, 6), chance_per_day: 1.0, days: 1 },
+  ])
+  expect [1, 2, 3].map(site => road(drawn, site)) == [".###....", ".#####..", "...###.."]
+}
+
 test "storms come as often as was asked, and don't change the donors or the patients" {
   stormy = days(4000, 1, [Closure { sites: [1], season: all_year, chance_per_day: 0.1, days: 3 }])
   expect 900 <= road(stormy, 1).count("#") <= 1100  // On average, 9 open days and then 3 closed.
