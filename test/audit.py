@@ -1,9 +1,10 @@
 #!/usr/bin/env python3
 """Checks the built program's trace of the example against the scenario file itself, and works out
-the comparison's totals again from that trace."""
+the comparison's CSV and tables again from that trace."""
 import csv
 import json
 import os
+import re
 import subprocess
 from collections import Counter, defaultdict
 from datetime import date
@@ -19,21 +20,30 @@ accepts = {
 }
 
 
-def run(command, *options):
-    output = subprocess.run(
+def output_of(command, *options):
+    return subprocess.run(
         [os.environ["PROGRAM"], command, EXAMPLE, "--seed", "3", *options],
         check=True, capture_output=True, text=True,
     ).stdout
-    return list(csv.DictReader(output.splitlines()))
+
+
+def run(command, *options):
+    return list(csv.DictReader(output_of(command, *options).splitlines()))
 
 
 def audit(rows):
-    """Follows every unit, and returns the totals for the days after the warm-up."""
+    """Follows every unit, and returns the totals for the days after the warm-up: for the whole
+    network, and for each site and each type."""
     shelves = defaultdict(dict)  # (site, product, type) -> {unit: expiry}
     traveling = {}  # unit -> destination
     seen, routes, totals = set(), set(), Counter()
+    groups = defaultdict(Counter)
 
     for row in rows:
+        if row["date"] >= scenario["start"] and "opening_stocked" not in totals:
+            totals["opening_stocked"] = sum(map(len, shelves.values()))
+            totals["opening_traveling"] = len(traveling)
+
         event, site, unit, product = row["event"], row["site"], row["unit"], row["product"]
         shelf = shelves[site, product, row["type"]]
         exact = shelves[site, product, row["patient_type"]]
@@ -79,14 +89,68 @@ def audit(rows):
 
         if row["date"] >= scenario["start"]:
             totals.update(counts)
+            for measure, count in counts.items():
+                blood_type = row["patient_type" if measure in ("needed", "short") else "type"]
+                groups[f"{product} {blood_type}"][measure] += count
+                groups[row["other_site"] if measure == "shipments" else site][measure] += count
 
     totals.update(closing_stocked=sum(map(len, shelves.values())), closing_traveling=len(traveling))
-    return totals
+    return totals, groups
 
+
+audits = {
+    policy["name"]: audit(run("trace", "--policy", policy["name"]))
+    for policy in scenario["policies"]
+}
 
 results = run("compare", "--runs", "1", "--csv")
-assert len(results) == len(scenario["policies"])
+assert [result["policy"] for result in results] == list(audits)
 for result in results:
-    totals = audit(run("trace", "--policy", result["policy"]))
-    for column in result.keys() - {"policy", "seed", "opening_stocked", "opening_traveling"}:
+    totals, _ = audits[result["policy"]]
+    for column in result.keys() - {"policy", "seed"}:
         assert int(result[column]) == totals[column], (result, column, totals[column])
+
+_, summary, balance, by_site, by_type = (
+    [re.split(r"\s{2,}", line.strip()) for line in table.splitlines()]
+    for table in output_of("compare", "--runs", "1", "--by-site", "--by-type").split("\n\n")
+)
+
+assert summary[0] == list(audits)
+for column, (totals, groups) in enumerate(audits.values(), start=1):
+    assert {row[0]: int(row[column]) for row in summary[1:] + balance} == {
+        "Units needed": totals["needed"],
+        "Units short": totals["short"],
+        "in the worst run": totals["short"],
+        "Patients short": totals["patients_short"],
+        "Hospital days uncovered": totals["uncovered_days"],
+        "Units expired": totals["expired"],
+        "at the center": groups["center"]["expired"],
+        "Shipments": totals["shipments"],
+        "Units returned": totals["returned"],
+        "Substitutes issued": totals["substitutes"],
+        "Scarce units issued": totals["scarce_issued"],
+        "as substitutes": totals["scarce_substitutes"],
+        "Scarce units expired": totals["scarce_expired"],
+        "On hand at the start": totals["opening_stocked"] + totals["opening_traveling"],
+        "+ collected": totals["collected"],
+        "- issued": totals["issued"],
+        "- discarded": totals["expired"],
+        "= stocked at the end": totals["closing_stocked"],
+        "and traveling": totals["closing_traveling"],
+    }, (summary, balance, totals)
+
+MEASURES = {
+    "Needed": "needed", "Short": "short", "Expired": "expired", "Returned": "returned",
+    "Uncovered days": "uncovered_days", "Shipments in": "shipments",
+    "Scarce issued": "scarce_issued", "Collected": "collected", "Issued": "issued",
+    "As substitutes": "substitutes",
+}
+for (header, *rows), size in (by_site, len(scenario["hospitals"]) + 1), (by_type, len(accepts)):
+    assert len(rows) == size * len(audits)
+    for row in rows:
+        if len(row) == len(header):  # Only a group's first row names it.
+            group = row.pop(0)
+        policy, *numbers = row
+        _, groups = audits[policy]
+        expected = [str(groups[group][MEASURES[title]]) for title in header[2:]]
+        assert numbers == expected, (group, row, expected)
