@@ -46,6 +46,28 @@ pub type Bank {
   claim every journey in @traveling { journey.unit.expires >= @today }
   claim every discard in @discarded { discard.unit.expires < @today }
 
+// How many times this site stocks this unit, which is never more than once.
+pub spec fn Bank.copies_at(self, site: Site, unit: Unit) -> Int { site_copies(@stocks, site, unit) }
+
+// Whether all that has happened since `before` is that these journeys began.
+pub spec fn Bank.has_shipped(self, before: Bank, journeys: [Journey]) -> Bool {
+  @today == before.today
+    and @table == before.table
+    and @collected == before.collected
+    and @issued == before.issued
+    and @discarded == before.discarded
+    and @traveling == before.traveling + journeys
+    and every site: Site, unit: Unit {
+      @copies_at(site, unit)
+          + journeys.count(journey => journey.from == site and journey.unit == unit)
+        == before.copies_at(site, unit)
+    }
+}
+
+spec fn site_copies(stocks: [Stock], site: Site, unit: Unit) -> Int {
+  if site < stocks.size { stocks[site].copies(unit) } else { 0 }
+}
+
 spec fn stocked_copies(stocks: [Stock], unit: Unit) -> Int {
   stocks.sum(stock => stock.copies(unit))
 }
@@ -73,6 +95,10 @@ pub fn Bank.new(today: Day, take table: Compatibility, site_count: Size) -> Bank
 pub fn Bank.collect(edit self, kind: Kind, shelf_life_days: Size) -> Unit {
   claim result.kind == kind and result.expires == @today + shelf_life_days
   claim @collected == old @collected + [result]
+  claim every site: Site, unit: Unit {
+    @copies_at(site, unit)
+      == (old self).copies_at(site, unit) + Int(site == center and unit == result)
+  }
 
   unit = Unit { id: @collected.size, kind, expires: @today + shelf_life_days }
   @collected.push(unit)
@@ -87,6 +113,11 @@ pub fn Bank.issue(edit self, site: Site, wanted: Kind, releases: [Release]) -> U
     some(given) => (old @stocks)[site].copies(given) > 0
       and @issued == old @issued + [Issue { unit: given, wanted, day: @today }]
     none => identical(self, old self)
+  }
+
+  claim every other: Site, unit: Unit {
+    @copies_at(other, unit)
+      == (old self).copies_at(other, unit) - Int(other == site and result == unit)
   }
 
   claim if result is some(given) {
@@ -116,6 +147,19 @@ pub fn Bank.choose(self, site: Site, wanted: Kind, releases: [Release]) -> Unit?
 pub fn Bank.next_day(edit self) -> List<Discard> {
   claim @today == old @today + 1
   claim @discarded == old @discarded + result
+  claim @traveling == (old @traveling).filter(journey => journey.unit.expires >= @today)
+
+  // Each discard names the site that its unit was stocked at, or was going to.
+  claim every site: Site, unit: Unit {
+    @copies_at(site, unit) + result.count_of(Discard { unit, site, was_traveling: false })
+      == (old self).copies_at(site, unit)
+  }
+
+  claim every discard in result {
+    if discard.was_traveling {
+      any journey in old @traveling { journey.unit == discard.unit and journey.to == discard.site }
+    }
+  }
 
   today = @today + 1
   var discards = List<Discard>()
@@ -125,6 +169,13 @@ pub fn Bank.next_day(edit self) -> List<Discard> {
         == stocked_copies(old @stocks, unit)
     }
 
+    invariant every other: Site, unit: Unit {
+      site_copies(@stocks, other, unit)
+          + discards.count_of(Discard { unit, site: other, was_traveling: false })
+        == site_copies(old @stocks, other, unit)
+    }
+
+    invariant every discard in discards { not discard.was_traveling }
     invariant every done in 0..site { is_in_date(@stocks[done], today) }
     invariant every discard in discards { discard.unit.expires < today }
 
@@ -150,6 +201,7 @@ pub fn Bank.ship(edit self, from: Site, kind: Kind, at: Size, to: Site, days: Si
   require from < @stocks.size
   claim result.from == from and result.to == to and result.due == @today + days
   claim @traveling == old @traveling + [result] and (old @stocks)[from].copies(result.unit) > 0
+  claim @has_shipped(old self, [result])
 
   journey = Journey { unit: @stocks[from].remove(kind, at), from, to, due: @today + days }
   @traveling.push(journey)
@@ -161,12 +213,32 @@ pub fn Bank.deliver(edit self, is_closed: [Bool]) -> List<Journey> {
   claim every journey in result { journey.due <= @today and is_closed.get(journey.to) == false }
   claim @traveling
     == (old @traveling).filter(journey => journey.due > @today or is_closed.get(journey.to) == true)
+  claim every journey: Journey {
+    @traveling.count_of(journey) + result.count_of(journey) == (old @traveling).count_of(journey)
+  }
+
+  // Each unit is stocked at the site that it was going to.
+  claim every site: Site, unit: Unit {
+    @copies_at(site, unit)
+      == (old self).copies_at(site, unit)
+        + result.count(journey => journey.to == site and journey.unit == unit)
+  }
 
   var arrived = List<Journey>(), waiting = List<Journey>()
   for at, journey in @traveling {
     invariant every unit: Unit {
       stocked_copies(@stocks, unit) + traveling_copies(waiting, unit)
         == stocked_copies(old @stocks, unit) + traveling_copies(@traveling[..at], unit)
+    }
+
+    invariant every site: Site, unit: Unit {
+      site_copies(@stocks, site, unit)
+        == site_copies(old @stocks, site, unit)
+          + arrived.count(each => each.to == site and each.unit == unit)
+    }
+
+    invariant every other: Journey {
+      waiting.count_of(other) + arrived.count_of(other) == @traveling[..at].count_of(other)
     }
 
     if journey.due > @today or is_closed[journey.to] {
