@@ -49,6 +49,14 @@ pub type Bank {
 // How many times this site stocks this unit, which is never more than once.
 pub spec fn Bank.copies_at(self, site: Site, unit: Unit) -> Int { site_copies(@stocks, site, unit) }
 
+pub spec fn Bank.shelf(self, site: Site, kind: Kind) -> [Unit] {
+  if site < @stocks.size and kind < @stocks[site].shelves.size {
+    @stocks[site].shelves[kind]
+  } else {
+    []
+  }
+}
+
 // Whether all that has happened since `before` is that these journeys began.
 pub spec fn Bank.has_shipped(self, before: Bank, journeys: [Journey]) -> Bool {
   @today == before.today
@@ -202,6 +210,11 @@ pub fn Bank.ship(edit self, from: Site, kind: Kind, at: Size, to: Site, days: Si
   claim result.from == from and result.to == to and result.due == @today + days
   claim @traveling == old @traveling + [result] and (old @stocks)[from].copies(result.unit) > 0
   claim @has_shipped(old self, [result])
+  claim result.unit.kind == kind and (old self).shelf(from, kind).get(at) == result.unit
+  claim @shelf(from, kind) == (old self).shelf(from, kind).without(at)
+  claim every site: Site, other: Kind {
+    (site == from and other == kind) or @shelf(site, other) == (old self).shelf(site, other)
+  }
 
   journey = Journey { unit: @stocks[from].remove(kind, at), from, to, due: @today + days }
   @traveling.push(journey)

@@ -1,7 +1,40 @@
 // Sends older stock from hospitals that won't use it to those that will.
 import ./bank { Bank, Journey, Site }
 import ./policy { Policy, ReturnRoute }
-import ./stock { Kind }
+import ./stock { Day, Kind, Unit }
+
+// Whether the policy has a rule that returns this unit today, to this hospital and in this time.
+pub spec fn is_by_rule(journey: Journey, policy: Policy, today: Day) -> Bool {
+  policy.sites.get(journey.from) is some(plan)
+    and plan.shelves.get(journey.unit.kind) is some(shelf)
+    and shelf.return_route is some(route)
+    and journey.to == route.to
+    and journey.due == today + route.shipping_days
+    and journey.due <= journey.unit.expires <= today + route.days_left
+}
+
+// Whether the shelf that this unit left has today's level, in units that will outlast the trip.
+spec fn was_spare(journey: Journey, bank: Bank, policy: Policy) -> Bool {
+  policy.sites.get(journey.from) is some(plan)
+    and plan.shelves.get(journey.unit.kind) is some(shelf)
+    and good_on(bank.shelf(journey.from, journey.unit.kind), journey.due)
+      >= shelf.target_on(bank.today).units
+}
+
+spec fn good_on(shelf: [Unit], day: Int) -> Int { shelf.count(unit => unit.expires >= day) }
+
+spec fn is_sound(
+  journey: Journey,
+  bank: Bank,
+  policy: Policy,
+  is_served: [Bool],
+  is_closed: [Bool],
+) -> Bool {
+  is_served.get(journey.from) == true
+    and is_closed.get(journey.to) == false
+    and is_by_rule(journey, policy, bank.today)
+    and was_spare(journey, bank, policy)
+}
 
 // `is_served` says which sites can send today, and `is_closed` which can't be reached.
 pub fn send_back(
@@ -10,15 +43,29 @@ pub fn send_back(
   is_served: [Bool],
   is_closed: [Bool],
 ) -> List<Journey> {
+  claim bank.has_shipped(old bank, result)
+  claim every journey in result { is_sound(journey, bank, policy, is_served, is_closed) }
+
   var journeys = List<Journey>()
   for site, plan in policy.sites {
+    invariant bank.has_shipped(old bank, journeys)
+    invariant every journey in journeys { is_sound(journey, bank, policy, is_served, is_closed) }
+
     if not is_served[site] { continue }
     for kind, shelf in plan.shelves {
+      invariant bank.has_shipped(old bank, journeys)
+      invariant every journey in journeys { is_sound(journey, bank, policy, is_served, is_closed) }
+
       route = shelf.return_route else continue
       if is_closed[route.to] { continue }
       level = shelf.target_on(bank.today).units
-      while send_one(edit bank, site, kind, route, level) is some(journey) {
-        journeys.push(journey)
+      while send_one(edit bank, site, kind, route, level) is some(sent) {
+        invariant bank.has_shipped(old bank, journeys)
+        invariant every journey in journeys {
+          is_sound(journey, bank, policy, is_served, is_closed)
+        }
+
+        journeys.push(sent)
       }
     }
   }
@@ -37,9 +84,32 @@ fn send_one(edit bank: Bank, site: Site, kind: Kind, route: ReturnRoute, level: 
     none => identical(bank, old bank)
   }
 
+  claim if result is some(journey) {
+    bank.has_shipped(old bank, [journey])
+      and (journey.from, journey.unit.kind, journey.to) == (site, kind, route.to)
+      and journey.due == bank.today + route.shipping_days
+      and journey.unit.expires <= bank.today + route.days_left
+      and good_on(bank.shelf(site, kind), journey.due) >= level
+  }
+
+  claim every other_site: Site, other_kind: Kind {
+    (other_site == site and other_kind == kind)
+      or bank.shelf(other_site, other_kind) == (old bank).shelf(other_site, other_kind)
+  }
+
   // Units that are too old for the trip don't count as cover, since they're about to expire.
   shelf = bank.stocks[site].shelves[kind]
   at = bank.stocks[site].first_good_on(kind, bank.today + route.shipping_days)
   if shelf.size - at <= level or shelf[at].expires - bank.today > route.days_left { return none }
+  proof count_good_tail(bank.shelf(site, kind), at, bank.today + route.shipping_days)
   bank.ship(site, kind, at, route.to, route.shipping_days)
+}
+
+proof fn count_good_tail(shelf: [Unit], first: Int, day: Int) {
+  require 0 <= first <= shelf.size
+  require every at, unit in shelf { (unit.expires >= day) == (at >= first) }
+  claim good_on(shelf, day) == shelf.size - first
+
+  prove good_on(shelf[..first], day) == 0
+  prove good_on(shelf[first..], day) == shelf.size - first
 }
