@@ -20,6 +20,19 @@ spec fn is_sound(journey: Journey, is_served: [Bool]) -> Bool {
   is_served.get(journey.to) == true and journey.due <= journey.unit.expires
 }
 
+// Whether this leaves the center today, and takes its hospital's shipping time.
+pub spec fn is_from_center(journey: Journey, network: Network, today: Day) -> Bool {
+  journey.from == center and is_due_on(network, journey.to, today, journey.due)
+}
+
+spec fn is_due_on(network: Network, site: Site, today: Day, due: Day) -> Bool {
+  network.sites.get(site) is some(facility) and due == today + facility.shipping_days
+}
+
+spec fn is_ordered(orders: [Order], site: Site, due: Day) -> Bool {
+  any order in orders { order.site == site and order.arrival == due }
+}
+
 // Ships from the center to bring hospitals up to their levels. `is_served` says which sites can be
 // shipped to today.
 pub fn restock(
@@ -29,9 +42,14 @@ pub fn restock(
   is_served: [Bool],
 ) -> List<Journey> {
   claim every journey in result { is_sound(journey, is_served) }
+  claim every journey in result { is_from_center(journey, network, bank.today) }
+  claim bank.has_shipped(old bank, result)
 
   var journeys = List<Journey>()
   for kind in 0..network.kinds.size {
+    invariant every journey in journeys { is_from_center(journey, network, bank.today) }
+    invariant bank.has_shipped(old bank, journeys)
+
     orders = open_orders(bank, network, policy, kind)
     journeys.append(fill_orders(edit bank, kind, orders, is_served))
   }
@@ -47,10 +65,21 @@ fn fill_orders(
   is_served: [Bool],
 ) -> List<Journey> {
   claim every journey in result { is_sound(journey, is_served) }
+  claim every journey in result {
+    journey.from == center and is_ordered(old orders, journey.to, journey.due)
+  }
+
+  claim bank.has_shipped(old bank, result)
 
   var journeys = List<Journey>(), queue = Heap.of(orders, is_more_urgent)
   while queue.pop(is_more_urgent) is some(order) {
     invariant every journey in journeys { is_sound(journey, is_served) }
+    invariant every journey in journeys {
+      journey.from == center and is_ordered(old orders, journey.to, journey.due)
+    }
+
+    invariant every queued in queue.items() { is_ordered(old orders, queued.site, queued.arrival) }
+    invariant bank.has_shipped(old bank, journeys)
 
     if not is_served[order.site] or order.fresh >= order.level { continue }
     at = order.pick(bank.stocks[center], kind) else continue
@@ -63,6 +92,8 @@ fn fill_orders(
 }
 
 fn open_orders(bank: Bank, network: Network, policy: Policy, kind: Kind) -> List<Order> {
+  claim every order in result { is_due_on(network, order.site, bank.today, order.arrival) }
+
   var orders = List<Order>()
   for site, facility in network.sites {
     shelf = policy.sites[site].shelves[kind]
