@@ -1,6 +1,7 @@
 // Plays days under one policy, and says what happened on each.
 import ./bank { Bank, Discard, Journey, Site, center }
 import ./dispatch
+import ./ledger { is_record, is_step }
 import ./network { Network }
 import ./policy { Policy }
 import ./returns
@@ -46,35 +47,60 @@ pub fn run<E>(scenario: Scenario, policy: Policy, seed: Int, on_day: fn(Bank, [E
 }
 
 pub fn Simulation.play_day(edit self, conditions: Conditions) -> List<Event> {
-  var events = @bank.next_day().map(discard => Event.discarded(discard))
-  @collect(conditions.collected, edit events)
-  @deliver(conditions.is_closed, edit events)
-  @ship(conditions.is_closed, edit events)
-  @deliver(conditions.is_closed, edit events)  // Some shipments take no days.
-  @check_cover(edit events)
-  @treat(conditions.patients, edit events)
+  // The events, which are all that the reports count, are what the bank really did.
+  claim @bank.today == old @bank.today + 1 and is_record(result, old @bank, @bank)
+
+  var events = @start_day()
+  events.append(@collect(conditions.collected))
+  events.append(@deliver(conditions.is_closed))
+  events.append(@ship(conditions.is_closed))
+  events.append(@deliver(conditions.is_closed))  // Some shipments take no days.
+  events.append(@check_cover())
+  events.append(@treat(conditions.patients))
   events
 }
 
-fn Simulation.collect(edit self, counts: [Size], edit events: List<Event>) {
+fn Simulation.start_day(edit self) -> List<Event> {
+  claim @bank.today == old @bank.today + 1 and is_record(result, old @bank, @bank)
+
+  @bank.next_day().map(discard => Event.discarded(discard))
+}
+
+fn Simulation.collect(edit self, counts: [Size]) -> List<Event> {
+  claim is_step(result, old @bank, @bank)
+
+  var events = List<Event>()
   for kind, count in counts {
+    invariant is_step(events, old @bank, @bank)
+
     for _ in 0..count {
+      invariant is_step(events, old @bank, @bank)
+
       events.push(:collected(@bank.collect(kind, @network.kinds[kind].shelf_life_days)))
     }
   }
+
+  events
 }
 
-fn Simulation.deliver(edit self, is_closed: [Bool], edit events: List<Event>) {
-  for journey in @bank.deliver(is_closed) { events.push(:arrived(journey)) }
+fn Simulation.deliver(edit self, is_closed: [Bool]) -> List<Event> {
+  claim is_step(result, old @bank, @bank)
+
+  arrived = @bank.deliver(is_closed)
+  proof ledger.arrivals_add_up(arrived)
+  arrived.map(journey => Event.arrived(journey))
 }
 
-fn Simulation.ship(edit self, is_closed: [Bool], edit events: List<Event>) {
+fn Simulation.ship(edit self, is_closed: [Bool]) -> List<Event> {
+  claim is_step(result, old @bank, @bank)
+
   is_served = @schedule_trips(is_closed)
 
   // Returns go first, so that the center can allow for them.
   returned = returns.send_back(edit @bank, @policy, is_served, is_closed)
   restocked = dispatch.restock(edit @bank, @network, @policy, is_served)
-  for journey in returned + restocked { events.push(:shipped(journey)) }
+  proof ledger.shipments_add_up(returned + restocked)
+  (returned + restocked).map(journey => Event.shipped(journey))
 }
 
 // Returns which sites are served today. A trip that a closure stops is made when the road reopens.
@@ -90,7 +116,10 @@ fn Simulation.schedule_trips(edit self, is_closed: [Bool]) -> List<Bool> {
 }
 
 // A remote hospital sees so few patients that its shortages say little about how exposed it was.
-fn Simulation.check_cover(self, edit events: List<Event>) {
+fn Simulation.check_cover(self) -> List<Event> {
+  claim is_step(result, @bank, @bank)
+
+  var events = List<Event>()
   for site, facility in @network.sites {
     releases = @policy.sites[site].releases
     is_uncovered = facility.demand.any(
@@ -98,12 +127,16 @@ fn Simulation.check_cover(self, edit events: List<Event>) {
     )
     if is_uncovered { events.push(:uncovered(site)) }
   }
+
+  events
 }
 
 // All of the day's exact matches are issued first, so that a substitute never takes a unit from a
 // patient of its own type.
-fn Simulation.treat(edit self, patients: [Patient], edit events: List<Event>) {
-  var waiting = copy patients
+fn Simulation.treat(edit self, patients: [Patient]) -> List<Event> {
+  claim is_step(result, old @bank, @bank)
+
+  var events = List<Event>(), waiting = copy patients
   for edit patient in waiting {
     exact = min(patient.units, @bank.stocks[patient.site].shelves[patient.kind].size)
     patient.units -= @issue(Patient { ..patient, units: exact }, edit events)
@@ -113,10 +146,16 @@ fn Simulation.treat(edit self, patients: [Patient], edit events: List<Event>) {
     missing = patient.units - @issue(patient, edit events)
     if missing > 0 { events.push(:short(Patient { ..patient, units: missing })) }
   }
+
+  events
 }
 
 // Returns how many units the patient got.
 fn Simulation.issue(edit self, patient: Patient, edit events: List<Event>) -> Size {
+  claim every start: Bank {
+    if is_step(old events, start, old @bank) { is_step(events, start, @bank) }
+  }
+
   for given in 0..patient.units {
     unit = @bank.issue(patient.site, patient.kind, @policy.sites[patient.site].releases)
       else return given
