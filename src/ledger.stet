@@ -5,6 +5,7 @@ import ./stock { Day, Unit }
 
 // Whether these events are all that the bank has done since `start`, and nothing that it hasn't.
 pub spec fn is_record(events: [Event], start: Bank, bank: Bank) -> Bool {
+  opaque
   bank.table == start.table
     and bank.collected == start.collected + collections(events)
     and bank.issued == start.issued + issues(events, bank.today)

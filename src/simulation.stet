@@ -1,5 +1,6 @@
 // Plays days under one policy, and says what happened on each.
 import ./bank { Bank, Discard, Journey, Site, center }
+import ./day_rules { travels_by_rule }
 import ./dispatch
 import ./ledger { is_record, is_step }
 import ./network { Network }
@@ -50,24 +51,44 @@ pub fn Simulation.play_day(edit self, conditions: Conditions) -> List<Event> {
   // The events, which are all that the reports count, are what the bank really did.
   claim @bank.today == old @bank.today + 1 and is_record(result, old @bank, @bank)
 
+  claim every event in result {
+    travels_by_rule(event, @network, @policy, @bank.today, conditions.is_closed)
+  }
+
+  // Only a closed road at the far end holds up a unit that's due.
+  claim every journey in @bank.traveling {
+    journey.due > @bank.today or conditions.is_closed.get(journey.to) == true
+  }
+
   var events = @start_day()
   events.append(@collect(conditions.collected))
-  events.append(@deliver(conditions.is_closed))
-  events.append(@ship(conditions.is_closed))
-  events.append(@deliver(conditions.is_closed))  // Some shipments take no days.
+  prove is_record(events, old @bank, @bank)
+  prove every event in events {
+    travels_by_rule(event, @network, @policy, @bank.today, conditions.is_closed)
+  }
+
+  events.append(@transport(conditions.is_closed))
+  prove is_record(events, old @bank, @bank)
   events.append(@check_cover())
+  prove is_record(events, old @bank, @bank)
+  prove every event in events {
+    travels_by_rule(event, @network, @policy, @bank.today, conditions.is_closed)
+  }
+
   events.append(@treat(conditions.patients))
   events
 }
 
 fn Simulation.start_day(edit self) -> List<Event> {
   claim @bank.today == old @bank.today + 1 and is_record(result, old @bank, @bank)
+  claim every event in result { event is :discarded(_) }
 
   @bank.next_day().map(discard => Event.discarded(discard))
 }
 
 fn Simulation.collect(edit self, counts: [Size]) -> List<Event> {
   claim is_step(result, old @bank, @bank)
+  claim every event in result { event is :collected(_) }
 
   var events = List<Event>()
   for kind, count in counts {
@@ -83,8 +104,29 @@ fn Simulation.collect(edit self, counts: [Size]) -> List<Event> {
   events
 }
 
+fn Simulation.transport(edit self, is_closed: [Bool]) -> List<Event> {
+  claim is_step(result, old @bank, @bank)
+  claim every event in result { event is :shipped(_) | :arrived(_) }
+  claim every event in result {
+    travels_by_rule(event, @network, @policy, @bank.today, is_closed)
+  }
+
+  claim every journey in @bank.traveling {
+    journey.due > @bank.today or is_closed.get(journey.to) == true
+  }
+
+  var events = @deliver(is_closed)
+  events.append(@ship(is_closed))
+  prove is_record(events, old @bank, @bank)
+  events.append(@deliver(is_closed))  // Some shipments take no days.
+  events
+}
+
 fn Simulation.deliver(edit self, is_closed: [Bool]) -> List<Event> {
   claim is_step(result, old @bank, @bank)
+  claim every event in result {
+    travels_by_rule(event, @network, @policy, @bank.today, is_closed)
+  }
 
   arrived = @bank.deliver(is_closed)
   proof ledger.arrivals_add_up(arrived)
@@ -93,6 +135,9 @@ fn Simulation.deliver(edit self, is_closed: [Bool]) -> List<Event> {
 
 fn Simulation.ship(edit self, is_closed: [Bool]) -> List<Event> {
   claim is_step(result, old @bank, @bank)
+  claim every event in result {
+    travels_by_rule(event, @network, @policy, @bank.today, is_closed)
+  }
 
   is_served = @schedule_trips(is_closed)
 
@@ -105,6 +150,10 @@ fn Simulation.ship(edit self, is_closed: [Bool]) -> List<Event> {
 
 // Returns which sites are served today. A trip that a closure stops is made when the road reopens.
 fn Simulation.schedule_trips(edit self, is_closed: [Bool]) -> List<Bool> {
+  claim every site, is_served in result {
+    if is_served { site != center and is_closed.get(site) == false }
+  }
+
   var is_served = List<Bool>()
   for site, plan in @policy.sites {
     is_due = site != center and (@is_owed_a_trip[site] or plan.is_scheduled_on(@bank.today))
@@ -118,6 +167,7 @@ fn Simulation.schedule_trips(edit self, is_closed: [Bool]) -> List<Bool> {
 // A remote hospital sees so few patients that its shortages say little about how exposed it was.
 fn Simulation.check_cover(self) -> List<Event> {
   claim is_step(result, @bank, @bank)
+  claim every event in result { event is :uncovered(_) }
 
   var events = List<Event>()
   for site, facility in @network.sites {
@@ -135,6 +185,8 @@ fn Simulation.check_cover(self) -> List<Event> {
 // patient of its own type.
 fn Simulation.treat(edit self, patients: [Patient]) -> List<Event> {
   claim is_step(result, old @bank, @bank)
+  claim every event in result { event is :issued(_, _, _) | :short(_) }
+  claim @bank.traveling == old @bank.traveling
 
   var events = List<Event>(), waiting = copy patients
   for edit patient in waiting {
