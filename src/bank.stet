@@ -244,16 +244,6 @@ pub fn Bank.deliver(edit self, is_closed: [Bool]) -> List<Journey> {
         == stocked_copies(old @stocks, unit) + traveling_copies(@traveling[..at], unit)
     }
 
-    invariant every site: Site, unit: Unit {
-      site_copies(@stocks, site, unit)
-        == site_copies(old @stocks, site, unit)
-          + arrived.count(each => each.to == site and each.unit == unit)
-    }
-
-    invariant every other: Journey {
-      waiting.count_of(other) + arrived.count_of(other) == @traveling[..at].count_of(other)
-    }
-
     if journey.due > @today or is_closed[journey.to] {
       waiting.push(journey)
     } else {

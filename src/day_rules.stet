@@ -5,7 +5,8 @@ import ./network { Network }
 import ./policy { Policy }
 import ./returns
 import ./simulation { Event }
-import ./stock { Day }
+import ./stock { Day, Kind }
+import ./world { Patient }
 
 // A unit only leaves if the roads at both ends are open, and it will be in date when its shipping
 // time is up. It only arrives once it's due, and if the road at the far end is open.
@@ -27,4 +28,22 @@ pub spec fn travels_by_rule(
     :arrived(journey) => journey.due <= today and is_closed.get(journey.to) == false
     else => true
   }
+}
+
+// How many units these patients need, of those that have this kind and are at this hospital.
+pub spec fn units_needed(patients: [Patient], site: Site, kind: Kind) -> Int {
+  patients.sum(patient => need(patient, site, kind))
+}
+
+// How many of those were issued or counted short.
+pub spec fn units_answered(events: [Event], site: Site, kind: Kind) -> Int {
+  events.sum(event => match event {
+    :issued(at, wanted, _) => Int(at == site and wanted == kind)
+    :short(patient) => need(patient, site, kind)
+    else => 0
+  })
+}
+
+spec fn need(patient: Patient, site: Site, kind: Kind) -> Int {
+  if patient.site == site and patient.kind == kind { patient.units } else { 0 }
 }

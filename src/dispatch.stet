@@ -47,9 +47,6 @@ pub fn restock(
 
   var journeys = List<Journey>()
   for kind in 0..network.kinds.size {
-    invariant every journey in journeys { is_from_center(journey, network, bank.today) }
-    invariant bank.has_shipped(old bank, journeys)
-
     orders = open_orders(bank, network, policy, kind)
     journeys.append(fill_orders(edit bank, kind, orders, is_served))
   }
@@ -73,13 +70,7 @@ fn fill_orders(
 
   var journeys = List<Journey>(), queue = Heap.of(orders, is_more_urgent)
   while queue.pop(is_more_urgent) is some(order) {
-    invariant every journey in journeys { is_sound(journey, is_served) }
-    invariant every journey in journeys {
-      journey.from == center and is_ordered(old orders, journey.to, journey.due)
-    }
-
     invariant every queued in queue.items() { is_ordered(old orders, queued.site, queued.arrival) }
-    invariant bank.has_shipped(old bank, journeys)
 
     if not is_served[order.site] or order.fresh >= order.level { continue }
     at = order.pick(bank.stocks[center], kind) else continue

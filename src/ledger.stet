@@ -69,7 +69,7 @@ spec fn explains_travel(events: [Event], start: Bank, bank: Bank) -> Bool {
 }
 
 pub proof fn records_join(earlier: [Event], later: [Event], start: Bank, middle: Bank, end: Bank) {
-  about is_record(earlier, start, middle), is_step(later, middle, end)
+  about is_record(earlier + later, start, end), is_step(later, middle, end)
   claim if is_record(earlier, start, middle) and is_step(later, middle, end) {
     is_record(earlier + later, start, end)
   }

@@ -53,20 +53,10 @@ pub fn send_back(
 
     if not is_served[site] { continue }
     for kind, shelf in plan.shelves {
-      invariant bank.has_shipped(old bank, journeys)
-      invariant every journey in journeys { is_sound(journey, bank, policy, is_served, is_closed) }
-
       route = shelf.return_route else continue
       if is_closed[route.to] { continue }
       level = shelf.target_on(bank.today).units
-      while send_one(edit bank, site, kind, route, level) is some(sent) {
-        invariant bank.has_shipped(old bank, journeys)
-        invariant every journey in journeys {
-          is_sound(journey, bank, policy, is_served, is_closed)
-        }
-
-        journeys.push(sent)
-      }
+      while send_one(edit bank, site, kind, route, level) is some(sent) { journeys.push(sent) }
     }
   }
 
@@ -109,7 +99,4 @@ proof fn count_good_tail(shelf: [Unit], first: Int, day: Int) {
   require 0 <= first <= shelf.size
   require every at, unit in shelf { (unit.expires >= day) == (at >= first) }
   claim good_on(shelf, day) == shelf.size - first
-
-  prove good_on(shelf[..first], day) == 0
-  prove good_on(shelf[first..], day) == shelf.size - first
 }

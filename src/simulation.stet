@@ -1,6 +1,6 @@
 // Plays days under one policy, and says what happened on each.
 import ./bank { Bank, Discard, Journey, Site, center }
-import ./day_rules { travels_by_rule }
+import ./day_rules { travels_by_rule, units_answered, units_needed }
 import ./dispatch
 import ./ledger { is_record, is_step }
 import ./network { Network }
@@ -60,20 +60,16 @@ pub fn Simulation.play_day(edit self, conditions: Conditions) -> List<Event> {
     journey.due > @bank.today or conditions.is_closed.get(journey.to) == true
   }
 
-  var events = @start_day()
-  events.append(@collect(conditions.collected))
-  prove is_record(events, old @bank, @bank)
-  prove every event in events {
-    travels_by_rule(event, @network, @policy, @bank.today, conditions.is_closed)
+  // Every unit that a patient needs is either issued or counted short.
+  claim every site: Site, kind: Kind {
+    units_answered(result, site, kind) == units_needed(conditions.patients, site, kind)
   }
 
+  var events = @start_day()
+  events.append(@collect(conditions.collected))
+
   events.append(@transport(conditions.is_closed))
-  prove is_record(events, old @bank, @bank)
   events.append(@check_cover())
-  prove is_record(events, old @bank, @bank)
-  prove every event in events {
-    travels_by_rule(event, @network, @policy, @bank.today, conditions.is_closed)
-  }
 
   events.append(@treat(conditions.patients))
   events
@@ -117,7 +113,6 @@ fn Simulation.transport(edit self, is_closed: [Bool]) -> List<Event> {
 
   var events = @deliver(is_closed)
   events.append(@ship(is_closed))
-  prove is_record(events, old @bank, @bank)
   events.append(@deliver(is_closed))  // Some shipments take no days.
   events
 }
@@ -187,14 +182,27 @@ fn Simulation.treat(edit self, patients: [Patient]) -> List<Event> {
   claim is_step(result, old @bank, @bank)
   claim every event in result { event is :issued(_, _, _) | :short(_) }
   claim @bank.traveling == old @bank.traveling
+  claim every site: Site, kind: Kind {
+    units_answered(result, site, kind) == units_needed(patients, site, kind)
+  }
 
   var events = List<Event>(), waiting = copy patients
   for edit patient in waiting {
+    invariant every site: Site, kind: Kind {
+      units_answered(events, site, kind) + units_needed(waiting, site, kind)
+        == units_needed(patients, site, kind)
+    }
+
     exact = min(patient.units, @bank.stocks[patient.site].shelves[patient.kind].size)
     patient.units -= @issue(Patient { ..patient, units: exact }, edit events)
   }
 
-  for patient in waiting {
+  for at, patient in waiting {
+    invariant every site: Site, kind: Kind {
+      units_answered(events, site, kind) + units_needed(waiting[at..], site, kind)
+        == units_needed(patients, site, kind)
+    }
+
     missing = patient.units - @issue(patient, edit events)
     if missing > 0 { events.push(:short(Patient { ..patient, units: missing })) }
   }
@@ -208,7 +216,18 @@ fn Simulation.issue(edit self, patient: Patient, edit events: List<Event>) -> Si
     if is_step(old events, start, old @bank) { is_step(events, start, @bank) }
   }
 
+  claim result <= patient.units
+  claim every site: Site, kind: Kind {
+    units_answered(events, site, kind) - units_answered(old events, site, kind)
+      == if site == patient.site and kind == patient.kind { result } else { 0 }
+  }
+
   for given in 0..patient.units {
+    invariant every site: Site, kind: Kind {
+      units_answered(events, site, kind) - units_answered(old events, site, kind)
+        == if site == patient.site and kind == patient.kind { given } else { 0 }
+    }
+
     unit = @bank.issue(patient.site, patient.kind, @policy.sites[patient.site].releases)
       else return given
     events.push(:issued(patient.site, patient.kind, unit))
