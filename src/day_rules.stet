@@ -1,11 +1,12 @@
 // The rules that each of a day's events has to keep. Only claims use this.
 import ./bank { Bank, Site, center }
 import ./dispatch
+import ./issuing { Rules, comes_before }
 import ./network { Network }
 import ./policy { Policy }
 import ./returns
 import ./simulation { Event }
-import ./stock { Day, Kind }
+import ./stock { Day, Kind, Unit }
 import ./world { Patient }
 
 // A unit only leaves if the roads at both ends are open, and it will be in date when its shipping
@@ -46,4 +47,33 @@ pub spec fn units_answered(events: [Event], site: Site, kind: Kind) -> Int {
 
 spec fn need(patient: Patient, site: Site, kind: Kind) -> Int {
   if patient.site == site and patient.kind == kind { patient.units } else { 0 }
+}
+
+// Whether the table, and this hospital's own reserves, let a patient there have this unit today.
+spec fn is_allowed(bank: Bank, policy: Policy, site: Site, wanted: Kind, unit: Unit) -> Bool {
+  policy.sites.get(site) is some(plan)
+    and Rules { table: bank.table, releases: plan.releases, today: bank.today }.allow(wanted, unit)
+}
+
+pub spec fn has_nothing_for(bank: Bank, policy: Policy, site: Site, wanted: Kind) -> Bool {
+  every unit: Unit {
+    if bank.copies_at(site, unit) > 0 { not is_allowed(bank, policy, site, wanted, unit) }
+  }
+}
+
+// `bank` is as it was at any later time that day. A patient's unit was in date and allowed, and no
+// better one was left at their hospital. If they went short, nothing that's allowed was left there.
+pub spec fn treats_by_rule(event: Event, bank: Bank, policy: Policy) -> Bool {
+  match event {
+    :issued(site, wanted, given) => given.expires >= bank.today
+      and is_allowed(bank, policy, site, wanted, given)
+      and every left: Unit {
+        if bank.copies_at(site, left) > 0 and is_allowed(bank, policy, site, wanted, left) {
+          not comes_before(left, given, wanted)
+        }
+      }
+    :short(patient) =>
+      patient.units > 0 and has_nothing_for(bank, policy, patient.site, patient.kind)
+    else => true
+  }
 }

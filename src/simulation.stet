@@ -1,6 +1,8 @@
 // Plays days under one policy, and says what happened on each.
 import ./bank { Bank, Discard, Journey, Site, center }
-import ./day_rules { travels_by_rule, units_answered, units_needed }
+import ./day_rules {
+  has_nothing_for, travels_by_rule, treats_by_rule, units_answered, units_needed,
+}
 import ./dispatch
 import ./ledger { is_record, is_step }
 import ./network { Network }
@@ -65,12 +67,13 @@ pub fn Simulation.play_day(edit self, conditions: Conditions) -> List<Event> {
     units_answered(result, site, kind) == units_needed(conditions.patients, site, kind)
   }
 
+  // Each patient is treated by the table, and by the reserves of their own hospital.
+  claim every event in result { treats_by_rule(event, @bank, @policy) }
+
   var events = @start_day()
   events.append(@collect(conditions.collected))
-
   events.append(@transport(conditions.is_closed))
   events.append(@check_cover())
-
   events.append(@treat(conditions.patients))
   events
 }
@@ -186,12 +189,17 @@ fn Simulation.treat(edit self, patients: [Patient]) -> List<Event> {
     units_answered(result, site, kind) == units_needed(patients, site, kind)
   }
 
+  claim every event in result { treats_by_rule(event, @bank, @policy) }
+
   var events = List<Event>(), waiting = copy patients
   for edit patient in waiting {
     invariant every site: Site, kind: Kind {
       units_answered(events, site, kind) + units_needed(waiting, site, kind)
         == units_needed(patients, site, kind)
     }
+
+    invariant every event in events { treats_by_rule(event, @bank, @policy) }
+    invariant every event in events { event is :issued(_, _, _) | :short(_) }
 
     exact = min(patient.units, @bank.stocks[patient.site].shelves[patient.kind].size)
     patient.units -= @issue(Patient { ..patient, units: exact }, edit events)
@@ -203,6 +211,9 @@ fn Simulation.treat(edit self, patients: [Patient]) -> List<Event> {
         == units_needed(patients, site, kind)
     }
 
+    invariant every event in events { treats_by_rule(event, @bank, @policy) }
+    invariant every event in events { event is :issued(_, _, _) | :short(_) }
+
     missing = patient.units - @issue(patient, edit events)
     if missing > 0 { events.push(:short(Patient { ..patient, units: missing })) }
   }
@@ -212,6 +223,8 @@ fn Simulation.treat(edit self, patients: [Patient]) -> List<Event> {
 
 // Returns how many units the patient got.
 fn Simulation.issue(edit self, patient: Patient, edit events: List<Event>) -> Size {
+  proved require every event in events { treats_by_rule(event, @bank, @policy) }
+  claim every event in events { treats_by_rule(event, @bank, @policy) }
   claim every start: Bank {
     if is_step(old events, start, old @bank) { is_step(events, start, @bank) }
   }
@@ -222,10 +235,17 @@ fn Simulation.issue(edit self, patient: Patient, edit events: List<Event>) -> Si
       == if site == patient.site and kind == patient.kind { result } else { 0 }
   }
 
+  claim if result < patient.units { has_nothing_for(@bank, @policy, patient.site, patient.kind) }
+
   for given in 0..patient.units {
     invariant every site: Site, kind: Kind {
       units_answered(events, site, kind) - units_answered(old events, site, kind)
         == if site == patient.site and kind == patient.kind { given } else { 0 }
+    }
+
+    invariant every event in events { treats_by_rule(event, @bank, @policy) }
+    invariant every start: Bank {
+      if is_step(old events, start, old @bank) { is_step(events, start, @bank) }
     }
 
     unit = @bank.issue(patient.site, patient.kind, @policy.sites[patient.site].releases)
