@@ -61,8 +61,8 @@ pub spec fn has_nothing_for(bank: Bank, policy: Policy, site: Site, wanted: Kind
   }
 }
 
-// `bank` is as it was at any later time that day. A patient's unit was in date and allowed, and no
-// better one was left at their hospital. If they went short, nothing that's allowed was left there.
+// A patient's unit was in date and allowed, and no better one is left at their hospital. If they
+// went short, nothing that's allowed is left there. `bank` is from later on the same day.
 pub spec fn treats_by_rule(event: Event, bank: Bank, policy: Policy) -> Bool {
   match event {
     :issued(site, wanted, given) => given.expires >= bank.today
@@ -75,5 +75,21 @@ pub spec fn treats_by_rule(event: Event, bank: Bank, policy: Policy) -> Bool {
     :short(patient) =>
       patient.units > 0 and has_nothing_for(bank, policy, patient.site, patient.kind)
     else => true
+  }
+}
+
+// Whether a hospital has nothing for one of the types of patient that may come there.
+pub spec fn is_uncovered(bank: Bank, network: Network, policy: Policy, site: Site) -> Bool {
+  network.sites.get(site) is some(facility) and any demand in facility.demand {
+    demand.patients_per_day > 0.0 and has_nothing_for(bank, policy, site, demand.kind)
+  }
+}
+
+// A new unit is good for its product's shelf life, counted from today.
+pub spec fn is_dated_by_rule(event: Event, network: Network, today: Day) -> Bool {
+  if event is :collected(unit) {
+    network.kinds.get(unit.kind) is some(kind) and unit.expires == today + kind.shelf_life_days
+  } else {
+    true
   }
 }

@@ -1,7 +1,7 @@
 // Plays days under one policy, and says what happened on each.
 import ./bank { Bank, Discard, Journey, Site, center }
 import ./day_rules {
-  has_nothing_for, travels_by_rule, treats_by_rule, units_answered, units_needed,
+  has_nothing_for, is_dated_by_rule, travels_by_rule, treats_by_rule, units_answered, units_needed,
 }
 import ./dispatch
 import ./ledger { is_record, is_step }
@@ -53,6 +53,7 @@ pub fn Simulation.play_day(edit self, conditions: Conditions) -> List<Event> {
   // The events, which are all that the reports count, are what the bank really did.
   claim @bank.today == old @bank.today + 1 and is_record(result, old @bank, @bank)
 
+  claim every event in result { is_dated_by_rule(event, @network, @bank.today) }
   claim every event in result {
     travels_by_rule(event, @network, @policy, @bank.today, conditions.is_closed)
   }
@@ -88,6 +89,7 @@ fn Simulation.start_day(edit self) -> List<Event> {
 fn Simulation.collect(edit self, counts: [Size]) -> List<Event> {
   claim is_step(result, old @bank, @bank)
   claim every event in result { event is :collected(_) }
+  claim every event in result { is_dated_by_rule(event, @network, @bank.today) }
 
   var events = List<Event>()
   for kind, count in counts {
@@ -166,9 +168,17 @@ fn Simulation.schedule_trips(edit self, is_closed: [Bool]) -> List<Bool> {
 fn Simulation.check_cover(self) -> List<Event> {
   claim is_step(result, @bank, @bank)
   claim every event in result { event is :uncovered(_) }
+  claim every site: Site {
+    result.count_of(:uncovered(site)) == Int(day_rules.is_uncovered(@bank, @network, @policy, site))
+  }
 
   var events = List<Event>()
   for site, facility in @network.sites {
+    invariant every done: Site {
+      events.count_of(:uncovered(done))
+        == Int(done < site and day_rules.is_uncovered(@bank, @network, @policy, done))
+    }
+
     releases = @policy.sites[site].releases
     is_uncovered = facility.demand.any(
       demand => demand.patients_per_day > 0.0 and @bank.choose(site, demand.kind, releases) is none
