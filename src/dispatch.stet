@@ -109,7 +109,8 @@ fn open_orders(bank: Bank, network: Network, policy: Policy, kind: Kind) -> List
     }
   }
 
-  orders.filter(order => order.level > 0)
+  orders.retain(order => order.level > 0)
+  orders
 }
 
 fn Order.with_unit(self, expires: Day) -> Order {

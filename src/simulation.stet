@@ -202,6 +202,7 @@ fn Simulation.treat(edit self, patients: [Patient]) -> List<Event> {
   claim every event in result { treats_by_rule(event, @bank, @policy) }
 
   var events = List<Event>(), waiting = copy patients
+  events.reserve(patients.size)
   for edit patient in waiting {
     invariant every site: Site, kind: Kind {
       units_answered(events, site, kind) + units_needed(waiting, site, kind)
