@@ -20,12 +20,13 @@
 - All of a day's exact matches are issued before any substitute. Patients are then taken in a random order.
 - A patient gets what there is. The rest is a shortage, and isn't carried over to the next day.
 - Between substitutes that expire on the same day, the one that `accepts` lists first is used.
+- Between units on a shelf that expire on the same day, the one that came first counts as the older.
 - The center never sends a unit that would expire before it's due, and never fills an order with another type.
 - Units that are on their way count toward a level, if they're due no later than today's shipment would be.
 - When the center is short, it deals units one at a time to the shelf that's emptiest for its level. A tie goes to the farthest hospital, and then to the one that's listed first.
 - If the center has nothing as fresh as a rule asks, it fills any gap on the shelf with its freshest units.
 - A shelf above its level, as when a season ends, keeps its units until they're used, returned or expired.
-- A return needs the roads at both ends to be open when it leaves. Units that couldn't arrive in date stay behind, and don't count as cover for those that go.
+- Returns go oldest first. Units that couldn't arrive in date stay behind, and don't count as cover for those that go.
 - A return rule that names no `hospitals` skips the hospital that it sends to.
 - A closure that begins in its season runs its full length, even past the season's end.
 - A unit that expires on the road counts against the hospital that it was going to.

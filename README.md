@@ -37,7 +37,7 @@ On hand at the start      1186.9   1145.9   1149.9   1174.6   1179.7
 
 The example's numbers are invented, and its substitution table isn't clinical advice.
 
-- **Hospital days uncovered** counts the days on which a hospital had nothing to give one of the types in its demand, whether or not such a patient came. It shows the risk at a hospital too small to have many shortages.
+- **Hospital days uncovered** counts the days on which a hospital had nothing to give one of the types in its demand, whether or not such a patient came. That's judged after the day's deliveries and before its patients, and leaves out a type whose rate there is 0. It shows the risk at a hospital too small to have many shortages.
 - **A shipment** is all that leaves one site for another on one day, including returns.
 - If much more is stocked at the end than was on hand at the start, a surplus was still building up and expiry is understated. Lengthen `warm_up_days`.
 
@@ -75,7 +75,7 @@ A `stock`, `reserve` or `returns` rule can be limited by `hospitals`, `product` 
 |-|-|
 | `stock` | Keeps each shelf, which is one type at one hospital, at the larger of `units` = 0 and `days_of_demand` = 0, rounded up. With `season`?, it only applies then. Only units that will have `min_days_left` = 0 when a shipment arrives count toward the level. `send` is `"oldest"` or `"freshest"`, and by default is freshest only for a shelf that makes returns. A shelf with no rule isn't stocked. |
 | `reserve` | Keeps these types for their own patients, or only until a unit has `until_days_left`? or fewer. `"reserve": [{}]` turns substitution off. With no rule, the whole table is used. |
-| `returns` | Sends units with `days_left` or fewer `to` another hospital, once the center has replaced them. The trip takes `shipping_days` = the two hospitals' shipping days together. |
+| `returns` | Sends units with `days_left` or fewer `to` another hospital, as long as the shelf keeps that day's level. The center doesn't count units that old toward the level, so it sends fresher ones to relieve them. The trip takes `shipping_days` = the two hospitals' shipping days together. |
 | `schedule` | Ships to `hospitals` = all, and sends their returns, only on `weekdays`, such as `["mon", "thu"]`. With no rule, that's every day. A trip that a closure stops is made when the road reopens. |
 
 Each day, expired units are discarded, donations come in, shipments arrive, returns leave, the center restocks, and then patients are treated. A shipment of 0 days is in time for them.
@@ -84,18 +84,31 @@ Each hospital has one road, and the center is never closed. A unit only leaves o
 
 ## What's proved, and what's tested
 
-Proved, for any policy and any days:
+Proved of every unit, whatever moves it (src/bank.stet):
 - Every collected unit is in exactly one state: stocked, traveling, issued or discarded.
-- No unit is issued after its expiry, or against the compatibility table. None is discarded before it has expired.
-- Each unit that's issued is an exact match if the hospital has one, and otherwise a substitute that the policy allows. Either way, no other such unit there expires sooner. A request for a unit is only refused if the hospital has none that's allowed.
-- No unit arrives before it's due, or by a closed road, and none is sent that would expire before it's due.
-- A return never takes a shelf below the level that it's given to keep.
+- A new unit is stocked at the center, and one that arrives at the site that it was going to. A unit is only shipped, issued or discarded from where it is.
+- No unit is issued after its expiry, or against the compatibility table. It's discarded once it has expired, and not before.
+- A request for a unit gets an exact match if the hospital has one, and otherwise an allowed substitute. Either way, no other such unit there expires sooner.
+
+Proved of a whole day, for any network, policy, donations, patients and closures (`play_day` in src/simulation.stet):
+- The events, which `trace` prints and `compare` counts, have every collection, shipment, arrival, issue and discard that happened, and no others.
+- A new unit expires when its product's shelf life is up.
+- For each hospital and type of patient, the units issued and the units counted short add up to those that were needed.
+- A patient's unit is allowed by the table and by their own hospital's reserves, and no better one is left there as the day ends. If they go short, no unit that's allowed is left there.
+- No unit leaves on a day when the road at either end is closed, or if it would expire before it's due. It's due when its route's shipping time is up.
+- No unit arrives before it's due, or while the road at the far end is closed. Nothing else keeps a unit that's due from arriving.
+
+Proved of one step of the day:
+- A unit is only returned as a rule of the policy says. Its shelf keeps that day's level, in units that will outlast the trip (`send_back`). Finding which level is in season is only tested.
+- A hospital is counted as uncovered, once, exactly if it has no allowed unit for some type whose rate there is above 0 (`check_cover`). That this is judged between the deliveries and the patients is only tested.
 
 Only tested:
 - Reading the file, which includes turning your names into that table and working out levels, reserves and shipping times.
-- The random draws, and that every policy gets the same ones.
-- The order of the day, including that every patient's units are requested and that nothing leaves by a closed road.
-- How the center chooses and shares out units, and which are returned.
-- The counts, the tables and the CSV.
+- The random draws, and that a run plays each of its days with them, the same for every policy. That includes collecting as many units as were drawn.
+- The order of the day's steps and of its patients, and how ties are broken.
+- That shipments and returns are made when they should be: the schedule, how the center chooses and shares out units, and that every spare unit that's old enough goes back.
+- Adding up the events, the tables and the CSV.
 
-The tests check every event of generated policies against the rules, and work out the example's totals again from its trace. Indexes and arithmetic that aren't proved safe are checked as the program runs.
+The tests generate networks of up to four hospitals, in which each shelf has its own demand, seasonal levels, reserve and return rule. They check every event of 30 days against the rules (src/audit.tests), and against a plain model (src/model.tests). A script works out one run's CSV and tables again from the example's trace.
+
+The proofs don't rule out a panic. Indexes and arithmetic that aren't proved safe are checked as the program runs.
