@@ -88,7 +88,7 @@ Proved of every unit, whatever moves it (src/bank.stet):
 - Every collected unit is in exactly one state: stocked, traveling, issued or discarded.
 - A new unit is stocked at the center, and one that arrives at the site that it was going to. A unit is only shipped, issued or discarded from where it is.
 - No unit is issued after its expiry, or against the compatibility table. It's discarded once it has expired, and not before.
-- A request for a unit gets an exact match if the hospital has one, and otherwise an allowed substitute. Either way, no other such unit there expires sooner.
+- A request for a unit gets an exact match if the hospital has one, and otherwise an allowed substitute. Either way, no other such unit there expires sooner. It's only refused if the hospital has none that's allowed.
 
 Proved of a whole day, for any network, policy, donations, patients and closures (`play_day` in src/simulation.stet):
 - The events, which `trace` prints and `compare` counts, have every collection, shipment, arrival, issue and discard that happened, and no others.
