@@ -153,6 +153,28 @@ test "shipments keep to their weekdays, and one that's missed goes when the road
     == ["", "", "", "sent 0", "got 0"]
 }
 
+// North's unit 0 is due to go back on day 4, a Monday, and North's next trip is on day 7. Returns
+// Town's diary from day 4.
+fn scheduled_return(north_closed_on: [Day], town_closed_on: [Day]) -> List<Text> {
+  rules = `
+    "stock": [{"hospitals": ["North"], "units": 1}],
+    "returns": [{"to": "Town", "days_left": 6}],
+    "schedule": [{"hospitals": ["North"], "weekdays": ["mon", "thu", "sat"]}]
+    `
+  var days = [day([1, 0, 0]), day([1, 0, 0])] + List.filled(6, day())
+  for closed in north_closed_on { days[closed].is_closed[north] = true }
+  for closed in town_closed_on { days[closed].is_closed[town] = true }
+  copy diary(rules, town, days)[4..]
+}
+
+test "a return that either road stops is made as soon as both are open" {
+  expect scheduled_return([], []) == ["sent 0", "", "", "got 0"]
+  expect scheduled_return([4], []) == ["", "sent 0", "", ""]
+  expect scheduled_return([], [4]) == ["", "sent 0", "", ""]
+  expect scheduled_return([4], [5]) == ["", "", "sent 0", ""]
+  expect scheduled_return([5], [4]) == ["", "", "sent 0", ""]
+}
+
 test "a run plays each day from the start of the warm-up" {
   scenario = sample()
   var days = List<Day>()
