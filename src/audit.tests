@@ -14,7 +14,7 @@ type Auditor {
   plan: Plan,
   today: Int = -1,
   records: List<Record> = [],
-  awaiting_trips: Set<Int> = Set(),
+  awaiting_trips: Set<(Int, Int)> = Set(),  // Each from one site to another.
 }
 
 fn Auditor.shelf(self, site: Int, kind: Int) -> List<Unit> {
@@ -37,17 +37,26 @@ fn Auditor.move(edit self, unit: Unit, from: State, to: State) {
   @records[unit.id].state = to
 }
 
+// Every trip that's scheduled is made, on the first day that the roads at both its ends are open.
+fn Auditor.todays_trips(edit self, is_closed: [Bool]) -> List<(Int, Int)> {
+  for site in 1..@plan.sites.size {
+    if not @plan.is_scheduled(site, @today) { continue }
+    @awaiting_trips.add((0, site))
+    for to in 1..@plan.sites.size { @awaiting_trips.add((site, to)) }
+  }
+
+  trips = @awaiting_trips.keys().filter(((from, to)) => not is_closed[from] and not is_closed[to])
+  @awaiting_trips.retain(trip => not trips.has(trip))
+  trips
+}
+
 fn Auditor.check_day(edit self, conditions: Conditions, events: [Event]) {
   @today += 1
-  var is_served = List<Bool>()
-  for site, is_closed in conditions.is_closed {
-    if @plan.is_scheduled(site, @today) { _ = @awaiting_trips.add(site) }
-    is_served.push(not is_closed and @awaiting_trips.swap_remove(site))
-  }
+  trips = @todays_trips(conditions.is_closed)
 
   var treated = List<(Int, Int)>()  // The site and the patient's kind, for each unit.
   for event in events {
-    @check(event, conditions.is_closed, is_served)
+    @check(event, conditions.is_closed, trips)
     if event is :issued(site, wanted, _) { treated.push((site, wanted)) }
     if event is :short(patient) { treated.grow_by(patient.units, (patient.site, patient.kind)) }
   }
@@ -65,11 +74,26 @@ fn Auditor.check_day(edit self, conditions: Conditions, events: [Event]) {
     if record.state is :traveling(to, due) { expect due > @today or conditions.is_closed[to] }
   }
 
-  for site in 1..@plan.sites.size {
-    if is_served[site] {
-      for kind in 0..kind_count { @check_level(site, kind, events) }
+  for (from, to) in trips {
+    for kind in 0..kind_count {
+      if from == 0 { @check_level(to, kind, events) } else { @check_spares(from, to, kind, events) }
     }
   }
+}
+
+// A trip between hospitals left behind no spare unit that was old enough to go with it.
+fn Auditor.check_spares(self, from: Int, to: Int, kind: Int, events: [Event]) {
+  rule = @plan.sites[from].shelves[kind].returns else return
+  if rule.to != to { return }
+
+  // A unit that was shipped here today came too late for the trip.
+  due = @today + @plan.trip_days(from, to, kind)
+  left = @shelf(from, kind).filter(
+    unit => unit.expires >= due
+      and not events.any(event => event is :shipped(trip) and trip.unit == unit)
+  )
+  expect left.size <= @plan.level(from, kind, @today).units
+    or left.all(unit => unit.expires > @today + rule.days_left)
 }
 
 // If the center still has a unit that could get to a hospital, that hospital was brought up to its
@@ -94,7 +118,7 @@ fn Auditor.check_level(self, site: Int, kind: Int, events: [Event]) {
   expect held + used >= @plan.level(site, kind, @today).units
 }
 
-fn Auditor.check(edit self, event: Event, is_closed: [Bool], is_served: [Bool]) {
+fn Auditor.check(edit self, event: Event, is_closed: [Bool], trips: [(Int, Int)]) {
   match event {
     :collected(unit) => {
       expect unit.id == @records.size
@@ -105,10 +129,8 @@ fn Auditor.check(edit self, event: Event, is_closed: [Bool], is_served: [Bool]) 
       due = @today + @plan.trip_days(trip.from, trip.to, trip.unit.kind)
       expect not is_closed[trip.from] and not is_closed[trip.to] and trip.unit.expires >= due
       @move(trip.unit, :stocked(trip.from), :traveling(trip.to, due))
-      if trip.from == 0 {
-        expect is_served[trip.to]
-      } else {
-        expect is_served[trip.from]
+      expect trips.has((trip.from, trip.to))
+      if trip.from != 0 {
         expect @plan.sites[trip.from].shelves[trip.unit.kind].returns is some(rule)
           and trip.to == rule.to
           and trip.unit.expires <= @today + rule.days_left

@@ -9,8 +9,8 @@ import ./world { Conditions, Patient, World }
 
 type Model {
   plan: Plan,
-  stocks: List<List<Unit>>,  // For each site, in the order that they came.
-  last_trips: List<Int>,     // For each site.
+  stocks: List<List<Unit>>,                  // For each site, in the order that they came.
+  last_trips: Map<(Int, Int), Int> = Map(),  // For each pair of sites, from and to.
   traveling: List<Journey> = [],
   today: Int = -1,
   next_id: Size = 0,
@@ -25,11 +25,14 @@ fn Model.play_day(edit self, conditions: Conditions) -> List<Event> {
 
   var served = List<Int>()
   for site in 1..@plan.sites.size {
-    is_due = any day in @last_trips[site] + 1..=@today { @plan.is_scheduled(site, day) }
-    if not is_due or conditions.is_closed[site] { continue }
-    served.push(site)
-    @last_trips[site] = @today
-    for kind in 0..kind_count { @send_back(site, kind, conditions.is_closed) }
+    if @makes_trip(0, site, conditions.is_closed) { served.push(site) }
+
+    var reached = List<Int>()
+    for to in 1..@plan.sites.size {
+      if @makes_trip(site, to, conditions.is_closed) { reached.push(to) }
+    }
+
+    for kind in 0..kind_count { @send_back(site, kind, reached) }
   }
 
   for kind in 0..kind_count { @restock(served, kind) }
@@ -37,6 +40,15 @@ fn Model.play_day(edit self, conditions: Conditions) -> List<Event> {
   @check_cover()
   @treat(conditions.patients)
   replace(edit @events, [])
+}
+
+fn Model.makes_trip(edit self, from: Int, to: Int, is_closed: [Bool]) -> Bool {
+  hospital = if from == 0 { to } else { from }
+  last_trip = @last_trips.get((from, to)) else -1
+  is_due = any day in last_trip + 1..=@today { @plan.is_scheduled(hospital, day) }
+  if not is_due or is_closed[from] or is_closed[to] { return false }
+  @last_trips[(from, to)] = @today
+  true
 }
 
 fn Model.expire(edit self) {
@@ -87,9 +99,9 @@ fn Model.ship(edit self, unit: Unit, from: Int, to: Int) {
   @events.push(:shipped(trip))
 }
 
-fn Model.send_back(edit self, site: Int, kind: Int, is_closed: [Bool]) {
+fn Model.send_back(edit self, site: Int, kind: Int, reached: [Int]) {
   rule = @plan.sites[site].shelves[kind].returns else return
-  if is_closed[rule.to] { return }
+  if not reached.has(rule.to) { return }
 
   fit = @good_on(site, kind, @today + @plan.trip_days(site, rule.to, kind))
   spare = max(fit.size - @plan.level(site, kind, @today).units, 0)
@@ -172,11 +184,7 @@ test "every day's events are those of a plain model" (seed: u32) {
   plan = Plan.draw()
   scenario = Scenario.read(plan.file())
   var world = World(scenario.network, scenario.closures, seed)
-  var model = Model {
-    stocks: List.filled(plan.sites.size, List<Unit>()),
-    last_trips: List.filled(plan.sites.size, -1),
-    plan,
-  }
+  var model = Model { stocks: List.filled(plan.sites.size, List<Unit>()), plan }
 
   simulation.run(scenario, scenario.policies[0], seed, (bank, events) => {
     expect events == model.play_day(world.draw(bank.today))
