@@ -27,6 +27,7 @@
 - If the center has nothing as fresh as a rule asks, it fills any gap on the shelf with its freshest units.
 - A shelf above its level, as when a season ends, keeps its units until they're used, returned or expired.
 - Returns go oldest first. Units that couldn't arrive in date stay behind, and don't count as cover for those that go.
+- A stopped trip is made up by itself, with whatever is due to go on that later day. So a late return doesn't bring an extra shipment from the center.
 - A return rule that names no `hospitals` skips the hospital that it sends to.
 - A closure that begins in its season runs its full length, even past the season's end.
 - A unit that expires on the road counts against the hospital that it was going to.

@@ -3,6 +3,7 @@ import ./bank { Bank, Journey, Site, center }
 import ./network { Network }
 import ./policy { Policy, Send }
 import ./stock { Day, Kind, Stock }
+import ./timetable { Trip, is_on_a_trip }
 
 // One hospital's call for one kind. Its counts include the units that are already on their way.
 data Order {
@@ -16,8 +17,8 @@ data Order {
 } where arrival <= fresh_until
 
 // Nothing is sent where it can't go today, or if it would expire before it's due.
-spec fn is_sound(journey: Journey, is_served: [Bool]) -> Bool {
-  is_served.get(journey.to) == true and journey.due <= journey.unit.expires
+spec fn is_sound(journey: Journey, trips: Set<Trip>) -> Bool {
+  is_on_a_trip(journey, trips) and journey.due <= journey.unit.expires
 }
 
 // Whether this leaves the center today, and takes its hospital's shipping time.
@@ -33,22 +34,21 @@ spec fn is_ordered(orders: [Order], site: Site, due: Day) -> Bool {
   any order in orders { order.site == site and order.arrival == due }
 }
 
-// Ships from the center to bring hospitals up to their levels. `is_served` says which sites can be
-// shipped to today.
+// Ships from the center to bring hospitals up to their levels, by today's trips.
 pub fn restock(
   edit bank: Bank,
   network: Network,
   policy: Policy,
-  is_served: [Bool],
+  trips: Set<Trip>,
 ) -> List<Journey> {
-  claim every journey in result { is_sound(journey, is_served) }
+  claim every journey in result { is_sound(journey, trips) }
   claim every journey in result { is_from_center(journey, network, bank.today) }
   claim bank.has_shipped(old bank, result)
 
   var journeys = List<Journey>()
   for kind in 0..network.kinds.size {
     orders = open_orders(bank, network, policy, kind)
-    journeys.append(fill_orders(edit bank, kind, orders, is_served))
+    journeys.append(fill_orders(edit bank, kind, orders, trips))
   }
 
   journeys
@@ -59,9 +59,9 @@ fn fill_orders(
   edit bank: Bank,
   kind: Kind,
   take orders: List<Order>,
-  is_served: [Bool],
+  trips: Set<Trip>,
 ) -> List<Journey> {
-  claim every journey in result { is_sound(journey, is_served) }
+  claim every journey in result { is_sound(journey, trips) }
   claim every journey in result {
     journey.from == center and is_ordered(old orders, journey.to, journey.due)
   }
@@ -72,7 +72,10 @@ fn fill_orders(
   while queue.pop(is_more_urgent) is some(order) {
     invariant every queued in queue.items() { is_ordered(old orders, queued.site, queued.arrival) }
 
-    if not is_served[order.site] or order.fresh >= order.level { continue }
+    if order.fresh >= order.level or not trips.has(Trip { from: center, to: order.site }) {
+      continue
+    }
+
     at = order.pick(bank.stocks[center], kind) else continue
     journey = bank.ship(center, kind, at, order.site, order.arrival - bank.today)
     journeys.push(journey)

@@ -1,7 +1,7 @@
 import ./samples { city, north, o_neg, sample, town }
 import ./scenario { Scenario }
 
-const all_served: List<Bool> = [false, true, true, true]
+const all_hospitals: List<Site> = [city, town, north]
 
 // Makes a bank on day 0, whose center has O- units that expire on these days.
 fn bank_with(scenario: Scenario, expiries: [Size]) -> Bank {
@@ -11,8 +11,9 @@ fn bank_with(scenario: Scenario, expiries: [Size]) -> Bank {
 }
 
 // Returns where each unit was sent, and when it expires.
-fn sent(edit bank: Bank, scenario: Scenario, is_served: [Bool] = all_served) -> List<(Site, Day)> {
-  restock(edit bank, scenario.network, scenario.policies[0], is_served)
+fn sent(edit bank: Bank, scenario: Scenario, served: [Site] = all_hospitals) -> List<(Site, Day)> {
+  trips = Set.of(served.map(to => Trip { from: center, to }))
+  restock(edit bank, scenario.network, scenario.policies[0], trips)
     .map(journey => (journey.to, journey.unit.expires))
 }
 
@@ -45,7 +46,7 @@ test "a shortfall is shared by how empty each shelf is, with the farthest hospit
 test "units on their way aren't ordered again, and a hospital that isn't served gets none" {
   scenario = sample(`"stock": [{"units": 1}]`)
   var bank = bank_with(scenario, [9; 6])
-  expect sent(edit bank, scenario, [false, true, false, true]) == [(north, 9), (city, 9)]
+  expect sent(edit bank, scenario, [city, north]) == [(north, 9), (city, 9)]
   expect sent(edit bank, scenario) == [(town, 9)]
   expect sent(edit bank, scenario).is_empty()
 }

@@ -88,7 +88,14 @@ pub proof fn arrivals_add_up(journeys: [Journey]) {
   }
 }
 
-pub proof fn shipments_add_up(journeys: [Journey]) {
+pub proof fn shipments_are_a_step(journeys: [Journey], before: Bank, bank: Bank) {
+  require bank.has_shipped(before, journeys)
+  claim is_step(journeys.map(journey => Event.shipped(journey)), before, bank)
+
+  shipments_add_up(journeys)
+}
+
+proof fn shipments_add_up(journeys: [Journey]) {
   spec events = journeys.map(journey => Event.shipped(journey))
   claim every site: Site, unit: Unit {
     events.sum(event => stock_change(event, site, unit))

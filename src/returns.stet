@@ -1,7 +1,8 @@
 // Sends older stock from hospitals that won't use it to those that will.
-import ./bank { Bank, Journey, Site }
+import ./bank { Bank, Journey, Site, center }
 import ./policy { Policy, ReturnRoute }
 import ./stock { Day, Kind, Unit }
+import ./timetable { Trip, is_on_a_trip }
 
 // Whether the policy has a rule that returns this unit today, to this hospital and in this time.
 pub spec fn is_by_rule(journey: Journey, policy: Policy, today: Day) -> Bool {
@@ -23,38 +24,27 @@ spec fn was_spare(journey: Journey, bank: Bank, policy: Policy) -> Bool {
 
 spec fn good_on(shelf: [Unit], day: Int) -> Int { shelf.count(unit => unit.expires >= day) }
 
-spec fn is_sound(
-  journey: Journey,
-  bank: Bank,
-  policy: Policy,
-  is_served: [Bool],
-  is_closed: [Bool],
-) -> Bool {
-  is_served.get(journey.from) == true
-    and is_closed.get(journey.to) == false
+spec fn is_sound(journey: Journey, bank: Bank, policy: Policy, trips: Set<Trip>) -> Bool {
+  journey.from != center
+    and is_on_a_trip(journey, trips)
     and is_by_rule(journey, policy, bank.today)
     and was_spare(journey, bank, policy)
 }
 
-// `is_served` says which sites can send today, and `is_closed` which can't be reached.
-pub fn send_back(
-  edit bank: Bank,
-  policy: Policy,
-  is_served: [Bool],
-  is_closed: [Bool],
-) -> List<Journey> {
+// Sends the hospitals' spare units, by today's trips.
+pub fn send_back(edit bank: Bank, policy: Policy, trips: Set<Trip>) -> List<Journey> {
   claim bank.has_shipped(old bank, result)
-  claim every journey in result { is_sound(journey, bank, policy, is_served, is_closed) }
+  claim every journey in result { is_sound(journey, bank, policy, trips) }
 
   var journeys = List<Journey>()
   for site, plan in policy.sites {
     invariant bank.has_shipped(old bank, journeys)
-    invariant every journey in journeys { is_sound(journey, bank, policy, is_served, is_closed) }
+    invariant every journey in journeys { is_sound(journey, bank, policy, trips) }
 
-    if not is_served[site] { continue }
+    if site == center { continue }
     for kind, shelf in plan.shelves {
       route = shelf.return_route else continue
-      if is_closed[route.to] { continue }
+      if not trips.has(Trip { from: site, to: route.to }) { continue }
       level = shelf.target_on(bank.today).units
       while send_one(edit bank, site, kind, route, level) is some(sent) { journeys.push(sent) }
     }

@@ -1,12 +1,11 @@
-import ./bank { center }
-import ./samples { city, north, o_neg, sample }
+import ./samples { city, north, o_neg, sample, town }
 import ./stock { Day }
 
 // North keeps two units, and returns those with 5 days left or fewer. The trip takes 2 days.
 const rules = `"stock": [{"units": 2}], "returns": [{"to": "City", "days_left": 5}]`
 
 // Stocks North on day 0 with units that expire on these days, and says which it sends back.
-fn returned(expiries: [Size], is_served: Bool = true, is_city_closed: Bool = false) -> List<Day> {
+fn returned(expiries: [Size], trip: Trip = Trip { from: north, to: city }) -> List<Day> {
   scenario = sample(rules)
   var bank = Bank(0, scenario.network.table, 4)
   for expires in expiries {
@@ -15,12 +14,7 @@ fn returned(expiries: [Size], is_served: Bool = true, is_city_closed: Bool = fal
   }
 
   _ = bank.deliver([false; 4])
-  journeys = send_back(
-    edit bank,
-    scenario.policies[0],
-    [false, true, true, is_served],
-    [false, is_city_closed, false, false],
-  )
+  journeys = send_back(edit bank, scenario.policies[0], Set.of([trip]))
   expect journeys.all(journey => (journey.from, journey.to, journey.due) == (north, city, 2))
   journeys.map(journey => journey.unit.expires)
 }
@@ -35,7 +29,7 @@ test "a hospital keeps old units until fresher ones have relieved them" {
   expect returned([0, 4, 9]).is_empty()
 }
 
-test "both ends have to be open" {
-  expect returned([3, 9, 9], is_served: false).is_empty()
-  expect returned([3, 9, 9], is_city_closed: true).is_empty()
+test "units only go by a trip from their own hospital to the one that takes them" {
+  expect returned([3, 9, 9], Trip { from: town, to: city }).is_empty()
+  expect returned([3, 9, 9], Trip { from: north, to: town }).is_empty()
 }

@@ -1,5 +1,5 @@
 // Plays days under one policy, and says what happened on each.
-import ./bank { Bank, Discard, Journey, Site, center }
+import ./bank { Bank, Discard, Journey, Site }
 import ./day_rules {
   has_nothing_for, is_dated_by_rule, travels_by_rule, treats_by_rule, units_answered, units_needed,
 }
@@ -10,6 +10,7 @@ import ./policy { Policy }
 import ./returns
 import ./scenario { Scenario }
 import ./stock { Day, Kind, Unit }
+import ./timetable { Timetable }
 import ./world { Conditions, Patient, World }
 
 pub type Event =
@@ -25,8 +26,7 @@ pub type Simulation {
   network: read Network,
   policy: read Policy,
   pub readonly bank: Bank,
-  // For each site, whether a closed road is holding up a scheduled trip.
-  is_owed_a_trip: List<Bool>,
+  timetable: Timetable,
 }
 
 pub fn Simulation.new(network: Network, policy: Policy, first_day: Day) -> Simulation {
@@ -34,7 +34,7 @@ pub fn Simulation.new(network: Network, policy: Policy, first_day: Day) -> Simul
     network,
     policy,
     bank: Bank(first_day - 1, network.table, network.sites.size),
-    is_owed_a_trip: List.filled(network.sites.size, false),
+    timetable: Timetable(policy),
   }
 }
 
@@ -139,29 +139,14 @@ fn Simulation.ship(edit self, is_closed: [Bool]) -> List<Event> {
     travels_by_rule(event, @network, @policy, @bank.today, is_closed)
   }
 
-  is_served = @schedule_trips(is_closed)
+  trips = @timetable.set_out(@bank.today, is_closed)
 
   // Returns go first, so that the center can allow for them.
-  returned = returns.send_back(edit @bank, @policy, is_served, is_closed)
-  restocked = dispatch.restock(edit @bank, @network, @policy, is_served)
-  proof ledger.shipments_add_up(returned + restocked)
+  returned = returns.send_back(edit @bank, @policy, trips)
+  restocked = dispatch.restock(edit @bank, @network, @policy, trips)
+  prove @bank.has_shipped(old @bank, returned + restocked)
+  proof ledger.shipments_are_a_step(returned + restocked, old @bank, @bank)
   (returned + restocked).map(journey => Event.shipped(journey))
-}
-
-// Returns which sites are served today. A trip that a closure stops is made when the road reopens.
-fn Simulation.schedule_trips(edit self, is_closed: [Bool]) -> List<Bool> {
-  claim every site, is_served in result {
-    if is_served { site != center and is_closed.get(site) == false }
-  }
-
-  var is_served = List<Bool>()
-  for site, plan in @policy.sites {
-    is_due = site != center and (@is_owed_a_trip[site] or plan.is_scheduled_on(@bank.today))
-    is_served.push(is_due and not is_closed[site])
-    @is_owed_a_trip[site] = is_due and is_closed[site]
-  }
-
-  is_served
 }
 
 // A remote hospital sees so few patients that its shortages say little about how exposed it was.
