@@ -48,7 +48,7 @@ The example's numbers are invented, and its substitution table isn't clinical ad
 | `out/bloodplan trace examples/manitoba.json --policy rotate --seed 2` | Every event of one run, with its warm-up, as CSV |
 | `out/bloodplan trace examples/manitoba.json --policy rotate --unit 44797` | One unit's history, here by way of Gillam and back to Winnipeg |
 
-It exits with 2 for a mistake in the command or the scenario, and with 3 if its output couldn't be written. The example takes about a second. A national network, with 300 hospitals and 800,000 units a year, takes about 17 seconds of one core for each run.
+It exits with 2 for a mistake in the command or the scenario, and with 3 if its output couldn't be written. The example takes about a second. A national network, with 300 hospitals and 800,000 units a year, takes about 2 seconds of one core for each run.
 
 ## Writing a scenario
 

@@ -51,7 +51,7 @@ pub spec fn Bank.copies_at(self, site: Site, unit: Unit) -> Int { site_copies(@s
 
 pub spec fn Bank.shelf(self, site: Site, kind: Kind) -> [Unit] {
   if site < @stocks.size and kind < @stocks[site].shelves.size {
-    @stocks[site].shelves[kind]
+    @stocks[site].shelves[kind].units()
   } else {
     []
   }
@@ -188,6 +188,13 @@ pub fn Bank.next_day(edit self) -> List<Discard> {
     invariant every discard in discards { discard.unit.expires < today }
 
     expired = @stocks[site].remove_expired(today)
+    prove every other: Site, gone: Unit {
+      expired
+          .map(unit => Discard { unit, site, was_traveling: false })
+          .count_of(Discard { unit: gone, site: other, was_traveling: false })
+        == if other == site { copies_in(expired, gone) } else { 0 }
+    }
+
     discards.append(expired.map(unit => Discard { unit, site, was_traveling: false }))
   }
 

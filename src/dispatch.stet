@@ -2,7 +2,8 @@
 import ./bank { Bank, Journey, Site, center }
 import ./network { Network }
 import ./policy { Policy, Send }
-import ./stock { Day, Kind, Stock }
+import ./shelf { Shelf }
+import ./stock { Day, Kind }
 import ./timetable { Trip, is_on_a_trip }
 
 // One hospital's call for one kind. Its counts include the units that are already on their way.
@@ -76,7 +77,7 @@ fn fill_orders(
       continue
     }
 
-    at = order.pick(bank.stocks[center], kind) else continue
+    at = order.pick(bank.stocks[center].shelves[kind]) else continue
     journey = bank.ship(center, kind, at, order.site, order.arrival - bank.today)
     journeys.push(journey)
     queue.push(order.with_unit(journey.unit.expires), is_more_urgent)
@@ -90,18 +91,19 @@ fn open_orders(bank: Bank, network: Network, policy: Policy, kind: Kind) -> List
 
   var orders = List<Order>()
   for site, facility in network.sites {
-    shelf = policy.sites[site].shelves[kind]
-    target = shelf.target_on(bank.today)
+    shelf = bank.stocks[site].shelves[kind]
+    plan = policy.sites[site].shelves[kind]
+    target = plan.target_on(bank.today)
     arrival = bank.today + facility.shipping_days
     fresh_until = arrival + target.min_days_left
     orders.push(Order {
       site,
       level: target.units,
-      send: shelf.send_on(bank.today),
+      send: plan.send_on(bank.today),
       arrival,
       fresh_until,
-      usable: bank.stocks[site].count_good_on(kind, arrival),
-      fresh: bank.stocks[site].count_good_on(kind, fresh_until),
+      usable: shelf.count_good_on(arrival),
+      fresh: shelf.count_good_on(fresh_until),
     })
   }
 
@@ -130,14 +132,11 @@ fn is_more_urgent(a: Order, b: Order) -> Bool {
 }
 
 // Returns the position on the center's shelf of the unit to send.
-fn Order.pick(self, stock: Stock, kind: Kind) -> Size? {
-  require kind < stock.shelves.size
-  claim if result is some(at) {
-    at < stock.shelves[kind].size and stock.shelves[kind][at].expires >= @arrival
-  }
+fn Order.pick(self, shelf: Shelf) -> Size? {
+  claim if result is some(at) { at < shelf.size and shelf.units()[at].expires >= @arrival }
 
-  freshest = try Size.of(stock.shelves[kind].size - 1)
-  oldest_fresh = stock.first_good_on(kind, @fresh_until)
+  freshest = try Size.of(shelf.size - 1)
+  oldest_fresh = shelf.first_good_on(@fresh_until)
   if oldest_fresh <= freshest {
     return match @send {
       :oldest => oldest_fresh
@@ -146,9 +145,5 @@ fn Order.pick(self, stock: Stock, kind: Kind) -> Size? {
   }
 
   // Nothing is as fresh as the policy asks, but an older unit is better than a gap on the shelf.
-  if @usable < @level and stock.shelves[kind][freshest].expires >= @arrival {
-    freshest
-  } else {
-    none
-  }
+  if @usable < @level and shelf.count_good_on(@arrival) > 0 { freshest } else { none }
 }

@@ -39,7 +39,7 @@ pub spec fn comes_before(a: Unit, b: Unit, wanted: Kind) -> Bool {
 pub fn Rules.choose(self, stock: Stock, wanted: Kind) -> Unit? {
   claim if result is some(chosen) {
     stock.copies(chosen) > 0
-      and stock.shelves[chosen.kind].first() == chosen
+      and stock.shelves[chosen.kind].units().first() == chosen
       and @allow(wanted, chosen)
   }
 
@@ -50,11 +50,11 @@ pub fn Rules.choose(self, stock: Stock, wanted: Kind) -> Unit? {
     }
   }
 
-  if stock.shelves[wanted].first() is some(exact) { return exact }
+  if stock.shelves[wanted].get(0) is some(exact) { return exact }
 
   var best: Unit? = none
   for kind in @table.substitutes[wanted] {
-    oldest = stock.shelves[kind].first() else continue
+    oldest = stock.shelves[kind].get(0) else continue
     if not @releases[kind].covers(oldest.expires - @today) { continue }
     if best is some(earlier) and earlier.expires <= oldest.expires { continue }
     best = oldest

@@ -79,8 +79,9 @@ fn send_one(edit bank: Bank, site: Site, kind: Kind, route: ReturnRoute, level: 
 
   // Units that are too old for the trip don't count as cover, since they're about to expire.
   shelf = bank.stocks[site].shelves[kind]
-  at = bank.stocks[site].first_good_on(kind, bank.today + route.shipping_days)
-  if shelf.size - at <= level or shelf[at].expires - bank.today > route.days_left { return none }
+  at = shelf.first_good_on(bank.today + route.shipping_days)
+  oldest = try shelf.get(at)
+  if shelf.size - at <= level or oldest.expires - bank.today > route.days_left { return none }
   proof count_good_tail(bank.shelf(site, kind), at, bank.today + route.shipping_days)
   bank.ship(site, kind, at, route.to, route.shipping_days)
 }

@@ -1,4 +1,5 @@
 // The units that one site holds, in order of expiry.
+import ./shelf { Shelf }
 
 // A day's number, counted as `time.Date.day_number` counts it.
 pub type Day = Int
@@ -12,54 +13,35 @@ pub data Unit { id: Size, kind: Kind, expires: Day }
 // How many times a list has this unit. The rule that no unit is lost or doubled is stated with it.
 pub spec fn copies_in(units: [Unit], unit: Unit) -> Int { units.count(each => each == unit) }
 
-spec fn is_by_expiry(units: [Unit]) -> Bool {
-  every i in 0..units.size, j in i..units.size { units[i].expires <= units[j].expires }
-}
-
-// There's a shelf for each kind, with the unit that expires first at its front.
-pub type Stock { pub readonly shelves: List<List<Unit>> }
+// There's a shelf for each kind.
+pub type Stock { pub readonly shelves: List<Shelf> }
   claim every kind, shelf in @shelves {
-    is_by_expiry(shelf) and every unit in shelf { unit.kind == kind }
+    every unit in shelf.units() { unit.kind == kind }
   }
 
 pub spec fn Stock.copies(self, unit: Unit) -> Int {
-  if unit.kind < @shelves.size { copies_in(@shelves[unit.kind], unit) } else { 0 }
+  if unit.kind < @shelves.size { copies_in(@shelves[unit.kind].units(), unit) } else { 0 }
 }
 
 pub fn Stock.new(kind_count: Size) -> Stock {
   claim every unit: Unit { result.copies(unit) == 0 }
 
-  Stock { shelves: List.filled(kind_count, List<Unit>()) }
+  Stock { shelves: List.filled(kind_count, Shelf()) }
 }
 
 pub fn Stock.size(self) -> Int { @shelves.sum(shelf => shelf.size) }
 
-// Returns the position on a shelf of the first unit that's still good on this day.
-pub fn Stock.first_good_on(self, kind: Kind, day: Day) -> Size {
-  require kind < @shelves.size
-  claim result <= @shelves[kind].size
-  claim every at, unit in @shelves[kind] { (unit.expires >= day) == (at >= result) }
-
-  @shelves[kind].partition_point(unit => unit.expires < day)
-}
-
-pub fn Stock.count_good_on(self, kind: Kind, day: Day) -> Size {
-  @shelves[kind].size - @first_good_on(kind, day)
-}
-
-// Among units that expire on the same day, the one that was added first stays in front.
 pub fn Stock.add(edit self, added: Unit) {
   claim every unit: Unit {
     @copies(unit) == (old self).copies(unit) + Int(unit == added)
   }
 
-  edit shelf = @shelves[added.kind]
-  shelf.insert(shelf.partition_point(unit => unit.expires <= added.expires), added)
+  @shelves[added.kind].add(added)
 }
 
 pub fn Stock.remove(edit self, kind: Kind, at: Size) -> Unit {
   require kind < @shelves.size and at < @shelves[kind].size
-  claim result == (old @shelves)[kind][at]
+  claim result == (old @shelves)[kind].units()[at]
   claim every unit: Unit {
     @copies(unit) == (old self).copies(unit) - Int(unit == result)
   }
@@ -112,9 +94,10 @@ fn Stock.remove_expired_of(edit self, kind: Kind, today: Day) -> List<Unit> {
     }
   }
 
-  count = @first_good_on(kind, today)
-  expired = copy @shelves[kind][..count]
-  @shelves[kind].remove_range(0, count)
-  prove (old @shelves)[kind] == expired + @shelves[kind]
+  var expired = List<Unit>()
+  while @shelves[kind].get(0) is some(oldest) and oldest.expires < today {
+    expired.push(@remove(kind, 0))
+  }
+
   expired
 }

@@ -18,8 +18,8 @@ def policies(shelf_life):
         "the center sends from the middle": {"stock": [small | {"min_days_left": half_life}]},
         "hospitals hold all the stock": {"stock": [huge]},
         "a hospital returns its older half": {
-            "stock": [{"hospitals": ["Town"]} | huge, {"hospitals": ["Town"], "season": WINTER}],
-            "returns": [{"to": "City", "days_left": half_life, "shipping_days": half_life // 2}],
+            "stock": [huge, {"hospitals": ["Town"], "season": WINTER}],
+            "returns": [{"to": "City", "days_left": half_life}],
         },
     }
 
