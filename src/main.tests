@@ -79,6 +79,22 @@ test "the results can be broken down by site and by type" with scenarios {
   })
 }
 
+test "a name can't break a line of the report, or send the terminal a command" with scenarios {
+  with_tool(() => {
+    var text = sample_text()
+    for name in ["red", "O-", "North", "trial"] {
+      text = text.replace("\"{name}\"", "\"{name}" + `\n\u001b[2J"`)
+    }
+
+    write_file("odd.json", text)
+    odd = run_command("compare odd.json --runs 1 --by-site --by-type").stdout
+    write_file("plain.json", sample_text())
+    plain = run_command("compare plain.json --runs 1 --by-site --by-type").stdout
+    expect odd.lines().size == plain.lines().size
+    expect not odd.contains("\u{1b}")
+  })
+}
+
 test "the CSV has a row for each run, which doesn't depend on the other runs" with scenarios {
   with_tool(() => {
     rows = run_command("compare plan.json --runs 2 --seed 4 --csv").stdout
