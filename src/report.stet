@@ -1,5 +1,6 @@
 // Compares the policies in tables.
 import csv
+import printf
 import time
 import unicode
 import ./bank { center }
@@ -124,7 +125,12 @@ fn heading(scenario: Scenario, runs: [Outcome]) -> Text {
   }
 
   scarce = scenario.network.kinds.filter(kind => kind.is_scarce).map(kind => kind.label())
-  scarce_list = if scarce.is_empty() { "none" } else { scarce.join(", ") }
+  scarce_list = if scarce.is_empty() {
+    "none"
+  } else {
+    printf.replace_control_chars(scarce.join(", "))
+  }
+
   "{first} to {last}, after {warm_up} of warm-up. {seeds}\nScarce types: {scarce_list}.\n"
 }
 
