@@ -51,7 +51,6 @@ pub fn Shelf.first_good_on(self, day: Day) -> Size {
 
   block = @blocks[..@blocks.size - 1].partition_point(units => units[units.size - 1].expires < day)
   proof around_block(@blocks, @starts, block)
-  proof if block > 0 { around_block(@blocks, @starts, block - 1) }
   @starts[block] + @blocks[block].partition_point(unit => unit.expires < day)
 }
 
@@ -67,7 +66,6 @@ pub fn Shelf.add(edit self, added: Unit) {
   @blocks[block].insert(at - @starts[block], added)
   for edit start in @starts[block + 1..] { start += 1 }
   @size += 1
-  prove is_laid_out(@blocks, @starts)
   proof around_block(@blocks, @starts, block)
   prove @blocks[..block] == (old @blocks)[..block]
     and @blocks[block + 1..] == (old @blocks)[block + 1..]
@@ -109,7 +107,6 @@ fn Shelf.split(edit self, block: Size) {
   @starts.insert(block + 1, @starts[block] + max_block_size / 2)
   prove @blocks
     == (old @blocks)[..block] + [@blocks[block], @blocks[block + 1]] + (old @blocks)[block + 1..]
-  prove @units() == (old self).units()
 }
 
 // Returns the block that has this position, or the last one if none does.
@@ -127,10 +124,5 @@ proof fn around_block(blocks: [List<Unit>], starts: [Size], block: Int) {
   claim every at, unit in blocks[block] { joined(blocks)[starts[block] + at] == unit }
   decreases block
 
-  if block > 0 {
-    around_block(blocks, starts, block - 1)
-    prove blocks[..block] == blocks[..block - 1] + [blocks[block - 1]]
-  }
-
-  prove blocks == blocks[..block] + [blocks[block]] + blocks[block + 1..]
+  if block > 0 { around_block(blocks, starts, block - 1) }
 }
