@@ -1,10 +1,11 @@
 # Notes
 
 ## Open questions
-- **Is a unit good on its expiry date?** We assume so. It's discarded the next morning.
-- **May a policy keep a scarce type as a last resort?** That would pass over an acceptable substitute that expires sooner, against "earliest expiry first". So a policy can only take a type out of use as a substitute, either always or until a unit is near its expiry.
-- **Does "earliest expiry first" bind shipping too?** We read it as a rule for issuing to patients. The center ships its oldest units by default, but a policy may send the freshest to a remote hospital.
-- **Should a closure in the middle of a trip delay it?** We assume not, since a scenario doesn't say where on the way a road shuts. A four-day trip whose road is closed on its three middle days arrives on time, and so does a return whose own hospital's road closes after it has left. If such trips are really held up, shortages at distant hospitals are understated.
+- **Should the center ship ahead of a season?** We assume not: a shipment goes by the level of the day that it leaves. So a winter level whose season is that of a winter closure is never delivered, and nothing warns of it. The planner has to begin the season early enough for a shipment to arrive.
+- **Is a unit good on its expiry date?** We assume so. It's discarded the next morning. If not, take a day off each shelf life, which adds 2 to 4% to the example's shortages.
+- **May a policy keep a scarce type as a last resort?** That would pass over an acceptable substitute that expires sooner, against "earliest expiry first". So a policy can only take a type out of use as a substitute, either always or until a unit is near its expiry. In one run of the example's "save O-", 12 of the 56 patients who went short had reserved O- on their hospital's shelf.
+- **Does "earliest expiry first" bind shipping too?** We read it as a rule for issuing to patients. The center ships its oldest units by default, but a policy may send the freshest to a remote hospital. It matters: with the oldest sent everywhere, the example's "weekly" is 84 units short and not 104, and "lean" 193 and not 179.
+- **Should a closure in the middle of a trip delay it?** We assume not, since a scenario doesn't say where on the way a road shuts. A four-day trip whose road is closed on its three middle days arrives on time, and so does a return whose own hospital's road closes after it has left. If such trips are really held up, shortages at distant hospitals are understated. In the example that's slight: adding a day to a trip for each closed day at its far end adds at most 0.1 to the units short, and 1% to the uncovered days.
 
 ## Rules that must always hold
 1. No patient is given an expired unit.

@@ -73,7 +73,7 @@ A `stock`, `reserve` or `returns` rule can be limited by `hospitals`, `product` 
 
 | Rule | What it does |
 |-|-|
-| `stock` | Keeps each shelf, which is one type at one hospital, at the larger of `units` = 0 and `days_of_demand` = 0, rounded up. With `season`?, it only applies then. Only units that will have `min_days_left` = 0 when a shipment arrives count toward the level. `send` is `"oldest"` or `"freshest"`, and by default is freshest only for a shelf that makes returns. A shelf with no rule isn't stocked. |
+| `stock` | Keeps each shelf, which is one type at one hospital, at the larger of `units` = 0 and `days_of_demand` = 0, rounded up. With `season`?, it only applies to what's sent then, so begin it in time to get ahead of a closure. Only units that will have `min_days_left` = 0 when a shipment arrives count toward the level. `send` is `"oldest"` or `"freshest"`, and by default is freshest only for a shelf that makes returns. A shelf with no rule isn't stocked. |
 | `reserve` | Keeps these types for their own patients, or only until a unit has `until_days_left`? or fewer. `"reserve": [{}]` turns substitution off. With no rule, the whole table is used. |
 | `returns` | Sends units with `days_left` or fewer `to` another hospital, as long as the shelf keeps that day's level. The center doesn't count units that old toward the level, so it sends fresher ones to relieve them. The trip takes `shipping_days` = the two hospitals' shipping days together. |
 | `schedule` | Ships to `hospitals` = all, and sends their returns, only on `weekdays`, such as `["mon", "thu"]`. With no rule, that's every day. A trip that a closure stops is made as soon as the roads at both ends are open. |
@@ -109,6 +109,6 @@ Only tested:
 - That shipments and returns are made when they should be: the schedule, how the center chooses and shares out units, and that every spare unit that's old enough goes back.
 - Adding up the events, the tables and the CSV.
 
-The tests generate networks of up to four hospitals, in which each shelf has its own demand, seasonal levels, reserve and return rule. They check every event of 30 days against the rules (src/audit.tests), and against a plain model (src/model.tests). A script works out one run's CSV and tables again from the example's trace.
+The tests generate networks of up to four hospitals, in which each shelf has its own demand, seasonal levels, reserve and return rule. They check every event of 30 days against the rules (src/audit.tests), and against a plain model (src/model.tests). A script works out one run's CSV and tables again from the example's trace. Another checks that a run isn't much slower with a year's stock on the shelves than with five days'.
 
 The proofs don't rule out a panic. Indexes and arithmetic that aren't proved safe are checked as the program runs.
