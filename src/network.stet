@@ -74,6 +74,10 @@ pub fn Network.hospital_named(self, place: Str, name: Str) -> Site {
   site
 }
 
+pub fn Network.site_named(self, place: Str, name: Str) -> Site {
+  if name == @sites[center].name { center } else { @hospital_named(place, name) }
+}
+
 pub fn BloodType.label(self) -> Text { "{@product} {@name}" }
 
 // The mean number of units of this kind that the site's patients need in a day.

@@ -15,6 +15,7 @@ pub data PolicyEntry is Json {
   reserve: List<ReserveRule> = [],
   returns: List<ReturnRule> = [],
   schedule: List<ScheduleRule> = [],
+  urgent: List<UrgentRule> = [],
 }
 
 type Names = List<Name> where it.size > 0, "can't be empty; leave it out to mean all"
@@ -48,6 +49,19 @@ pub data ScheduleRule is Json { hospitals: Names? = none, weekdays: Weekdays }
 pub type Weekday = mon | tue | wed | thu | fri | sat | sun
 type Weekdays = List<Weekday> where it.size > 0, "can't be empty"
 
+pub data UrgentRule is Json {
+  scope: format.Flat<Scope>,
+  floor: Count,
+  sources: List<SourceEntry> = [],
+}
+
+pub data SourceEntry is Json {
+  from: Name,
+  shipping_days: Count,
+  by_air: Bool = false,
+  keep: Count = 0,
+}
+
 // The level that the center keeps a hospital's shelf at. Only the units that have `min_days_left`
 // count toward it.
 pub data Target {
@@ -60,7 +74,15 @@ pub data Target {
 // Where a hospital sends its spare units once they have `days_left` or fewer.
 pub data ReturnRoute { to: Site, days_left: Size, shipping_days: Size }
 
-pub data ShelfPlan { targets: List<Target> = [], return_route: ReturnRoute? = none }
+// Where a hospital can get urgent units, as long as `keep` of them are left there.
+pub data Source { from: Site, shipping_days: Size, by_air: Bool, keep: Size }
+
+pub data ShelfPlan {
+  targets: List<Target> = [],
+  return_route: ReturnRoute? = none,
+  floor: Size = 0,             // Below this, the shelf asks for urgent units.
+  sources: List<Source> = [],  // In order of preference.
+}
 
 pub data SitePlan {
   shelves: List<ShelfPlan>,  // For each kind.
@@ -68,7 +90,7 @@ pub data SitePlan {
   weekdays: List<Weekday>,   // When shipments set out for the site, and returns leave it.
 }
 
-pub data Policy { name: Text, sites: List<SitePlan> }
+pub data Policy { name: Text, sites: List<SitePlan>, has_urgent_rules: Bool }
 
 pub fn Policy.new(entry: PolicyEntry, network: Network) -> Policy {
   blank = SitePlan {
@@ -77,7 +99,12 @@ pub fn Policy.new(entry: PolicyEntry, network: Network) -> Policy {
     weekdays: copy Weekday.all,
   }
 
-  var policy = Policy { name: entry.name, sites: List.filled(network.sites.size, blank) }
+  var policy = Policy {
+    name: entry.name,
+    sites: List.filled(network.sites.size, blank),
+    has_urgent_rules: not entry.urgent.is_empty(),
+  }
+
   place = "policy \"{entry.name}\""
   for index, rule in entry.stock {
     policy.add_stock_rule("{place}, stock[{index}]", rule, network)
@@ -95,6 +122,10 @@ pub fn Policy.new(entry: PolicyEntry, network: Network) -> Policy {
     for site in hospitals_named("{place}, schedule[{index}]", rule.hospitals, network) {
       policy.sites[site].weekdays = rule.weekdays
     }
+  }
+
+  for index, rule in entry.urgent {
+    policy.add_urgent_rule("{place}, urgent[{index}]", rule, network)
   }
 
   policy
@@ -156,6 +187,25 @@ fn Policy.add_return_rule(edit self, place: Str, rule: ReturnRule, network: Netw
       days_left: rule.days_left,
       shipping_days: rule.shipping_days else by_way_of_center,
     }
+  }
+}
+
+fn Policy.add_urgent_rule(edit self, place: Str, rule: UrgentRule, network: Network) {
+  if rule.floor > 0 and rule.sources.is_empty() {
+    fail Invalid { place, reason: "a floor above 0 needs sources" }
+  }
+
+  sources = rule.sources.map(entry => Source {
+    from: network.site_named(place, entry.from),
+    shipping_days: entry.shipping_days,
+    by_air: entry.by_air,
+    keep: entry.keep,
+  })
+
+  for (site, kind) in rule.scope.value.shelves(place, network) {
+    edit shelf = @sites[site].shelves[kind]
+    shelf.floor = rule.floor
+    shelf.sources = sources
   }
 }
 

@@ -87,3 +87,43 @@ test "units are returned to another hospital" {
   expect mistake(`"stock": [], "returns": [{"hospitals": ["City"], "to": "City", "days_left": 1}]`)
     == `policy "trial", returns[0]: "City" can't return units to itself`
 }
+
+test "the last urgent rule replaces both the floor and the sources" {
+  rules = `
+    "stock": [],
+    "urgent": [
+      {"floor": 2, "sources": [{"from": "Town", "shipping_days": 1}]},
+      {"hospitals": ["North"], "types": ["O-"], "floor": 3, "sources": [
+        {"from": "center", "shipping_days": 0, "by_air": true, "keep": 4}
+      ]},
+      {"product": "platelets", "floor": 0}
+    ]
+    `
+  sites = sample(rules).policies[0].sites
+  expect sites.map(site => site.shelves.map(shelf => shelf.floor))
+    == [[0, 0, 0], [2, 2, 0], [2, 2, 0], [3, 2, 0]]
+  expect sites[north].shelves.map(shelf => shelf.sources) == [
+    [Source { from: center, shipping_days: 0, by_air: true, keep: 4 }],
+    [Source { from: town, shipping_days: 1, by_air: false, keep: 0 }],
+    [],
+  ]
+}
+
+fn urgent_mistake(rules: Str) -> Text { mistake("\"stock\": [], \"urgent\": [{rules}]") }
+
+test "an urgent rule with a mistake is refused, even if it would have no effect" {
+  expect urgent_mistake(`{"floor": 0, "sources": [{"from": "South", "shipping_days": 0}]}`)
+    == `policy "trial", urgent[0]: there's no hospital "South"`
+  expect urgent_mistake(each(`{"floor": 1}, {"floor": 0}`, `{"floor": 1, "sources": []}`))
+    == `policy "trial", urgent[0]: a floor above 0 needs sources`
+  expect urgent_mistake("\{}").contains("floor")
+  expect urgent_mistake(`{"floor": 1, "sources": [{"from": "City"}]}`).contains("shipping_days")
+}
+
+test "an urgent rule's numbers have the usual limits" {
+  rule = `{"floor": 1, "sources": [{"from": "City", "shipping_days": 2, "keep": 3}]}`
+  number = each("1", "2", "3")
+  expect urgent_mistake(rule.replace(number, "1000000")) == "accepted"
+  expect urgent_mistake(rule.replace(number, each("-1", "1000001")))
+    .ends_with(": must be 0 to 1000000")
+}
