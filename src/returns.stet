@@ -14,12 +14,13 @@ pub spec fn is_by_rule(journey: Journey, policy: Policy, today: Day) -> Bool {
     and journey.due <= journey.unit.expires <= today + route.days_left
 }
 
-// Whether the shelf that this unit left has today's level, in units that will outlast the trip.
+// Whether the shelf that this unit left has both today's level and its floor, in units that will
+// outlast the trip.
 spec fn was_spare(journey: Journey, bank: Bank, policy: Policy) -> Bool {
   policy.sites.get(journey.from) is some(plan)
     and plan.shelves.get(journey.unit.kind) is some(shelf)
     and good_on(bank.shelf(journey.from, journey.unit.kind), journey.due)
-      >= shelf.target_on(bank.today).units
+      >= max(shelf.target_on(bank.today).units, shelf.floor)
 }
 
 spec fn good_on(shelf: [Unit], day: Int) -> Int { shelf.count(unit => unit.expires >= day) }
@@ -45,7 +46,7 @@ pub fn send_back(edit bank: Bank, policy: Policy, trips: Set<Trip>) -> List<Jour
     for kind, shelf in plan.shelves {
       route = shelf.return_route else continue
       if not trips.has(Trip { from: site, to: route.to }) { continue }
-      level = shelf.target_on(bank.today).units
+      level = max(shelf.target_on(bank.today).units, shelf.floor)
       while send_one(edit bank, site, kind, route, level) is some(sent) { journeys.push(sent) }
     }
   }

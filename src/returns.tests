@@ -5,8 +5,13 @@ import ./stock { Day }
 const rules = `"stock": [{"units": 2}], "returns": [{"to": "City", "days_left": 5}]`
 
 // Stocks North on day 0 with units that expire on these days, and says which it sends back.
-fn returned(expiries: [Size], trip: Trip = Trip { from: north, to: city }) -> List<Day> {
-  scenario = sample(rules)
+fn returned(
+  expiries: [Size],
+  trip: Trip = Trip { from: north, to: city },
+  floor: Size = 0,
+) -> List<Day> {
+  var scenario = sample(rules)
+  scenario.policies[0].sites[north].shelves[o_neg].floor = floor
   var bank = Bank(0, scenario.network.table, 4)
   for expires in expiries {
     _ = bank.collect(o_neg, expires)
@@ -27,6 +32,10 @@ test "a hospital keeps old units until fresher ones have relieved them" {
   expect returned([3, 4]).is_empty()
   expect returned([3, 4, 9]) == [3]
   expect returned([0, 4, 9]).is_empty()
+}
+
+test "a return leaves the larger of the level and the floor" {
+  expect [1, 3, 4].map(floor => returned([1, 3, 4, 5, 9], floor: floor)) == [[3, 4], [3], []]
 }
 
 test "units only go by a trip from their own hospital to the one that takes them" {
