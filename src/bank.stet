@@ -8,8 +8,11 @@ pub type Site = Size
 
 pub const center: Site = 0
 
+// An urgent unit is either rushed by road or flown.
+pub type Mode = ordinary | rushed | flown
+
 // `due` is the first day on which the unit can arrive.
-pub data Journey { unit: Unit, from: Site, to: Site, due: Day }
+pub data Journey { unit: Unit, from: Site, to: Site, due: Day, mode: Mode = :ordinary }
 
 pub data Issue { unit: Unit, wanted: Kind, day: Day }
 
@@ -70,6 +73,10 @@ pub spec fn Bank.has_shipped(self, before: Bank, journeys: [Journey]) -> Bool {
           + journeys.count(journey => journey.from == site and journey.unit == unit)
         == before.copies_at(site, unit)
     }
+}
+
+pub spec fn is_held_up(journey: Journey, is_closed: [Bool]) -> Bool {
+  journey.mode is not :flown and is_closed.get(journey.to) == true
 }
 
 spec fn site_copies(stocks: [Stock], site: Site, unit: Unit) -> Int {
@@ -212,9 +219,20 @@ pub fn Bank.next_day(edit self) -> List<Discard> {
 }
 
 // Sends off the unit that's at this position on a shelf.
-pub fn Bank.ship(edit self, from: Site, kind: Kind, at: Size, to: Site, days: Size) -> Journey {
+pub fn Bank.ship(
+  edit self,
+  from: Site,
+  kind: Kind,
+  at: Size,
+  to: Site,
+  days: Size,
+  mode: Mode = :ordinary,
+) -> Journey {
   require from < @stocks.size
-  claim result.from == from and result.to == to and result.due == @today + days
+  claim result.from == from
+    and result.to == to
+    and result.due == @today + days
+    and result.mode == mode
   claim @traveling == old @traveling + [result] and (old @stocks)[from].copies(result.unit) > 0
   claim @has_shipped(old self, [result])
   claim result.unit.kind == kind and (old self).shelf(from, kind).get(at) == result.unit
@@ -223,16 +241,20 @@ pub fn Bank.ship(edit self, from: Site, kind: Kind, at: Size, to: Site, days: Si
     (site == from and other == kind) or @shelf(site, other) == (old self).shelf(site, other)
   }
 
-  journey = Journey { unit: @stocks[from].remove(kind, at), from, to, due: @today + days }
+  journey = Journey { unit: @stocks[from].remove(kind, at), from, to, due: @today + days, mode }
   @traveling.push(journey)
   journey
 }
 
-// Stocks the units that are due, and returns their journeys. Those whose road is closed wait.
+// Stocks the units that are due, and returns their journeys. Those whose road is closed wait,
+// unless they're flown.
 pub fn Bank.deliver(edit self, is_closed: [Bool]) -> List<Journey> {
-  claim every journey in result { journey.due <= @today and is_closed.get(journey.to) == false }
+  claim every journey in result {
+    journey.due <= @today and (journey.mode is :flown or is_closed.get(journey.to) == false)
+  }
+
   claim @traveling
-    == (old @traveling).filter(journey => journey.due > @today or is_closed.get(journey.to) == true)
+    == (old @traveling).filter(journey => journey.due > @today or is_held_up(journey, is_closed))
   claim every journey: Journey {
     @traveling.count_of(journey) + result.count_of(journey) == (old @traveling).count_of(journey)
   }
@@ -251,7 +273,7 @@ pub fn Bank.deliver(edit self, is_closed: [Bool]) -> List<Journey> {
         == stocked_copies(old @stocks, unit) + traveling_copies(@traveling[..at], unit)
     }
 
-    if journey.due > @today or is_closed[journey.to] {
+    if journey.due > @today or (is_closed[journey.to] and journey.mode is not :flown) {
       waiting.push(journey)
     } else {
       @stocks[journey.to].add(journey.unit)

@@ -6,10 +6,10 @@ const closed: List<Bool> = [false, true]
 const releases: List<Release> = [:freely, :freely]
 
 // On day 0, sends the hospital one O- unit that's good through day 3.
-fn bank_with_shipment(shipping_days: Size) -> Bank {
+fn bank_with_shipment(shipping_days: Size, mode: Mode = :ordinary) -> Bank {
   var bank = Bank(0, Compatibility { substitutes: [[], [o_neg]] }, 2)
   _ = bank.collect(o_neg, 3)
-  _ = bank.ship(center, o_neg, 0, hospital, shipping_days)
+  _ = bank.ship(center, o_neg, 0, hospital, shipping_days, mode)
   bank
 }
 
@@ -34,7 +34,7 @@ test "a unit can be issued on its last day, and is discarded the next morning" {
 }
 
 test "a unit waits at a closed road, and can expire there" {
-  var bank = bank_with_shipment(1)
+  var bank = bank_with_shipment(1, each(Mode.ordinary, :rushed))
   for _ in 0..3 {
     expect bank.next_day().is_empty()
     expect bank.deliver(closed).is_empty()
@@ -43,4 +43,11 @@ test "a unit waits at a closed road, and can expire there" {
   expect bank.next_day()
     == [Discard { unit: bank.collected[0], site: hospital, was_traveling: true }]
   expect bank.deliver(open).is_empty()
+}
+
+test "a flight arrives when it's due, though the road is closed" {
+  var bank = bank_with_shipment(1, :flown)
+  expect bank.deliver(closed).is_empty()
+  _ = bank.next_day()
+  expect bank.deliver(closed).size == 1
 }

@@ -10,7 +10,7 @@ import ./stock { Day, Kind, Unit }
 import ./world { Patient }
 
 // A unit only leaves if the roads at both ends are open, and it will be in date when its shipping
-// time is up. It only arrives once it's due, and if the road at the far end is open.
+// time is up. It only arrives once it's due, and if it's flown or the road at the far end is open.
 pub spec fn travels_by_rule(
   event: Event,
   network: Network,
@@ -26,7 +26,8 @@ pub spec fn travels_by_rule(
       } else {
         is_closed.get(journey.from) == false and returns.is_by_rule(journey, policy, today)
       }
-    :arrived(journey) => journey.due <= today and is_closed.get(journey.to) == false
+    :arrived(journey) =>
+      journey.due <= today and (journey.mode is :flown or is_closed.get(journey.to) == false)
     else => true
   }
 }

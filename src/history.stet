@@ -37,7 +37,11 @@ fn row_for(event: Event) -> Row {
   match event {
     :collected(unit) => Row { event: "collected", site: center, unit }
     :shipped(trip) => Row {
-      event: "shipped",
+      event: match trip.mode {
+        :ordinary => "shipped"
+        :rushed => "rushed"
+        :flown => "flown"
+      },
       site: trip.from,
       other_site: trip.to,
       unit: trip.unit,

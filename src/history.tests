@@ -8,6 +8,8 @@ const journey = Journey { unit, from: north, to: city, due: 2 }
 const events: List<Event> = [
   :collected(unit),
   :shipped(journey),
+  :shipped(Journey { ..journey, mode: :rushed }),
+  :shipped(Journey { ..journey, mode: :flown }),
   :arrived(journey),
   :issued(city, o_pos, unit),
   :discarded(Discard { unit, site: city, was_traveling: false }),
@@ -21,6 +23,8 @@ test "each event has a row" {
     "date,event,site,other_site,product,unit,type,expires,patient_type,units_short",
     "1970-01-02,collected,center,,red,7,O-,1970-02-01,,",
     "1970-01-02,shipped,North,City,red,7,O-,1970-02-01,,",
+    "1970-01-02,rushed,North,City,red,7,O-,1970-02-01,,",
+    "1970-01-02,flown,North,City,red,7,O-,1970-02-01,,",
     "1970-01-02,arrived,City,North,red,7,O-,1970-02-01,,",
     "1970-01-02,issued,City,,red,7,O-,1970-02-01,O+,",
     "1970-01-02,discarded,City,,red,7,O-,1970-02-01,,",

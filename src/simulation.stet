@@ -1,5 +1,5 @@
 // Plays days under one policy, and says what happened on each.
-import ./bank { Bank, Discard, Journey, Site }
+import ./bank { Bank, Discard, Journey, Site, is_held_up }
 import ./day_rules {
   has_nothing_for, is_dated_by_rule, travels_by_rule, treats_by_rule, units_answered, units_needed,
 }
@@ -58,9 +58,9 @@ pub fn Simulation.play_day(edit self, conditions: Conditions) -> List<Event> {
     travels_by_rule(event, @network, @policy, @bank.today, conditions.is_closed)
   }
 
-  // Only a closed road at the far end holds up a unit that's due.
+  // Only a closed road at the far end holds up a unit that's due, and never one that's flown.
   claim every journey in @bank.traveling {
-    journey.due > @bank.today or conditions.is_closed.get(journey.to) == true
+    journey.due > @bank.today or is_held_up(journey, conditions.is_closed)
   }
 
   // Every unit that a patient needs is either issued or counted short.
@@ -113,7 +113,7 @@ fn Simulation.transport(edit self, is_closed: [Bool]) -> List<Event> {
   }
 
   claim every journey in @bank.traveling {
-    journey.due > @bank.today or is_closed.get(journey.to) == true
+    journey.due > @bank.today or is_held_up(journey, is_closed)
   }
 
   var events = @deliver(is_closed)
