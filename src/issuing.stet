@@ -63,6 +63,15 @@ pub fn Rules.choose(self, stock: Stock, wanted: Kind) -> Unit? {
   best
 }
 
+// Whether this is the one kind that the stock has for a patient.
+pub fn Rules.relies_on(self, stock: Stock, wanted: Kind, kind: Kind) -> Bool {
+  usable = ([wanted] + @table.substitutes[wanted]).filter(
+    other => stock.shelves[other].get(0) is some(oldest)
+      and (other == wanted or @releases[other].covers(oldest.expires - @today))
+  )
+  usable.has(kind) and usable.all(other => other == kind)
+}
+
 fn Release.covers(self, days_left: Int) -> Bool {
   match self {
     :freely => true

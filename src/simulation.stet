@@ -11,6 +11,7 @@ import ./returns
 import ./scenario { Scenario }
 import ./stock { Day, Kind, Unit }
 import ./timetable { Timetable }
+import ./urgent
 import ./world { Conditions, Patient, World }
 
 pub type Event =
@@ -141,12 +142,14 @@ fn Simulation.ship(edit self, is_closed: [Bool]) -> List<Event> {
 
   trips = @timetable.set_out(@bank.today, is_closed)
 
-  // Returns go first, so that the center can allow for them.
+  // Returns and urgent units go first, so that the center can allow for them.
   returned = returns.send_back(edit @bank, @policy, trips)
+  urgently_sent = urgent.send(edit @bank, @network, @policy, is_closed)
   restocked = dispatch.restock(edit @bank, @network, @policy, trips)
-  prove @bank.has_shipped(old @bank, returned + restocked)
-  proof ledger.shipments_are_a_step(returned + restocked, old @bank, @bank)
-  (returned + restocked).map(journey => Event.shipped(journey))
+  journeys = returned + urgently_sent + restocked
+  prove @bank.has_shipped(old @bank, journeys)
+  proof ledger.shipments_are_a_step(journeys, old @bank, @bank)
+  journeys.map(journey => Event.shipped(journey))
 }
 
 // A remote hospital sees so few patients that its shortages say little about how exposed it was.

@@ -1,0 +1,113 @@
+// Brings shelves up to their floors without waiting for the schedule, from a neighbor or by air.
+import ./bank { Bank, Journey, Mode, Site }
+import ./issuing { Rules }
+import ./network { Network }
+import ./policy { Policy, Source }
+import ./stock { Day, Kind }
+
+// What today's urgent units of one kind go by.
+data Supply { network: read Network, policy: read Policy, is_closed: [Bool], kind: Kind }
+
+// A hospital's request to one of its sources. Each source has its own due day, and so its own count
+// of the units that are on their way and count toward the floor.
+data Request { source: Source, coming: Size }
+
+// Sends all of today's urgent units.
+pub fn send(edit bank: Bank, network: Network, policy: Policy, is_closed: [Bool]) -> List<Journey> {
+  if not policy.has_urgent_rules { return [] }
+
+  farthest_first = List
+    .filled_by(network.sites.size, site => Site(site))
+    .sorted_by(site => -network.sites[site].shipping_days)
+  var journeys = List<Journey>()
+  for kind in 0..network.kinds.size {
+    supply = Supply { network, policy, is_closed, kind }
+    journeys.append(supply.take_turns(edit bank, farthest_first))
+  }
+
+  journeys
+}
+
+// Goes round the sites in this order, until none of them can get another unit.
+fn Supply.take_turns(self, edit bank: Bank, order: [Site]) -> List<Journey> {
+  var requests = @open_requests(bank), journeys = List<Journey>()
+
+  // Sources only lose units here, so a site that gets nothing is done, unless it lends a unit. It
+  // may then lack one that would have lasted until a slow source's due day.
+  var is_done = List.filled(order.size, false)
+  while is_done.has(false) {
+    for site in order {
+      if is_done[site] { continue }
+      journey = @take_turn(edit bank, site, requests[site]) else {
+        is_done[site] = true
+        continue
+      }
+
+      @count_coming(edit requests[site], journey, bank.today)
+      is_done[journey.from] = false
+      journeys.push(journey)
+    }
+  }
+
+  journeys
+}
+
+// Returns each site's requests, in order of preference.
+fn Supply.open_requests(self, bank: Bank) -> List<List<Request>> {
+  var requests = @policy.sites.map(plan => plan.shelves[@kind].sources.map(source => Request {
+    source,
+    coming: 0,
+  }))
+
+  for journey in bank.traveling {
+    @count_coming(edit requests[journey.to], journey, bank.today)
+  }
+
+  requests
+}
+
+// `requests` are those of the site that the journey goes to.
+fn Supply.count_coming(self, edit requests: List<Request>, journey: Journey, today: Day) {
+  if journey.unit.kind != @kind or (@is_closed[journey.to] and journey.mode is not :flown) {
+    return
+  }
+
+  for edit request in requests {
+    due = today + request.source.shipping_days
+    if journey.unit.expires >= due and (journey.mode is not :ordinary or journey.due <= due) {
+      request.coming += 1
+    }
+  }
+}
+
+// Sends a site the freshest unit at its first source that may send one.
+fn Supply.take_turn(self, edit bank: Bank, to: Site, requests: [Request]) -> Journey? {
+  source = (try requests.first_where(request => @may_send(bank, to, request))).source
+  freshest = bank.stocks[source.from].shelves[@kind].size - 1
+  mode = if source.by_air { Mode.flown } else { Mode.rushed }
+  bank.ship(source.from, @kind, freshest, to, source.shipping_days, mode)
+}
+
+fn Supply.may_send(self, bank: Bank, to: Site, request: Request) -> Bool {
+  Source { from, shipping_days, by_air, keep } = request.source
+  due = bank.today + shipping_days
+  from != to
+    and (by_air or not (@is_closed[from] or @is_closed[to]))
+    and bank.stocks[to].shelves[@kind].count_good_on(due) + request.coming < @floor(to)
+    and bank.stocks[from].shelves[@kind].count_good_on(due) > max(keep, @floor(from))
+    and not @would_uncover(bank, from)
+}
+
+fn Supply.floor(self, site: Site) -> Size { @policy.sites[site].shelves[@kind].floor }
+
+// Whether lending its freshest unit would leave a site nothing for a type of patient that it sees.
+fn Supply.would_uncover(self, bank: Bank, site: Site) -> Bool {
+  // Any patient who may have the freshest unit on a shelf may also have an older one.
+  if bank.stocks[site].shelves[@kind].size > 1 { return false }
+
+  rules = Rules { table: bank.table, releases: @policy.sites[site].releases, today: bank.today }
+  @network.sites[site].demand.any(
+    demand => demand.patients_per_day > 0.0
+      and rules.relies_on(bank.stocks[site], demand.kind, @kind)
+  )
+}
