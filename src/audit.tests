@@ -1,13 +1,14 @@
 // Runs generated scenarios, and checks each event against the rules in NOTES.md. The auditor keeps
 // its own record of every unit, and goes by the plan and not by what the program read, so it shares
 // only the random draws with the program.
+import ./bank { Journey, Mode }
 import ./plans { Plan, kind_count }
 import ./scenario { Scenario }
 import ./simulation { Event }
 import ./stock { Unit }
 import ./world { Conditions, World }
 
-type State = stocked(site: Int) | traveling(to: Int, due: Int) | gone
+type State = stocked(site: Int) | traveling(to: Int, due: Int, mode: Mode) | gone
 data Record { unit: Unit, state: State }
 
 type Auditor {
@@ -71,7 +72,9 @@ fn Auditor.check_day(edit self, conditions: Conditions, events: [Event]) {
   // Nothing is left that should have been discarded or delivered.
   for record in @records {
     expect record.state is :gone or record.unit.expires >= @today
-    if record.state is :traveling(to, due) { expect due > @today or conditions.is_closed[to] }
+    if record.state is :traveling(to, due, mode) {
+      expect due > @today or (conditions.is_closed[to] and mode != :flown)
+    }
   }
 
   for (from, to) in trips {
@@ -93,6 +96,7 @@ fn Auditor.check_spares(self, from: Int, to: Int, kind: Int, events: [Event]) {
       and not events.any(event => event is :shipped(trip) and trip.unit == unit)
   )
   expect left.size <= @plan.level(from, kind, @today).units
+    or left.size <= @plan.sites[from].shelves[kind].floor
     or left.all(unit => unit.expires > @today + rule.days_left)
 }
 
@@ -105,7 +109,7 @@ fn Auditor.check_level(self, site: Int, kind: Int, events: [Event]) {
   held = @records.count(
     record => record.unit.kind == kind and record.unit.expires >= arrival and match record.state {
       :stocked(at) => at == site
-      :traveling(to, due) => to == site and due <= arrival
+      :traveling(to, due, _) => to == site and due <= arrival
       :gone => false
     }
   )
@@ -118,6 +122,46 @@ fn Auditor.check_level(self, site: Int, kind: Int, events: [Event]) {
   expect held + used >= @plan.level(site, kind, @today).units
 }
 
+// An urgent unit goes by a route that the policy lists, is needed, and does its lender no harm.
+fn Auditor.check_urgent(edit self, trip: Journey, is_closed: [Bool]) {
+  Journey { unit, from, to, due, mode } = trip
+  expect from != to and unit.expires >= due
+  expect mode == :flown or not (is_closed[from] or is_closed[to])
+  expect @count_toward_floor(trip, is_closed[to]) < @plan.sites[to].shelves[unit.kind].floor
+
+  covered = @cover(from)
+  @move(unit, :stocked(from), :traveling(to, due, mode))
+  expect @cover(from) == covered
+
+  left = @shelf(from, unit.kind).count(other => other.expires >= due)
+  expect left >= @plan.sites[from].shelves[unit.kind].floor
+  expect any source in @plan.sites[to].shelves[unit.kind].sources {
+    (source.from, @today + source.shipping_days, source.by_air) == (from, due, mode == :flown)
+      and left >= source.keep
+  }
+}
+
+fn Auditor.count_toward_floor(self, trip: Journey, is_closed: Bool) -> Int {
+  @records
+    .filter(record => record.unit.kind == trip.unit.kind and record.unit.expires >= trip.due)
+    .count(record => match record.state {
+      :stocked(at) => at == trip.to
+      :traveling(to, _, :flown) => to == trip.to
+      :traveling(to, _, :rushed) => to == trip.to and not is_closed
+      :traveling(to, due, :ordinary) => to == trip.to and not is_closed and due <= trip.due
+      :gone => false
+    })
+}
+
+// For each kind of patient, whether the site sees them and has a unit for them.
+fn Auditor.cover(self, site: Int) -> List<Bool> {
+  List.filled_by(
+    kind_count,
+    kind => @plan.sites[site].shelves[kind].patients_per_day > 0.0
+      and not @candidates(site, kind).is_empty(),
+  )
+}
+
 fn Auditor.check(edit self, event: Event, is_closed: [Bool], trips: [(Int, Int)]) {
   match event {
     :collected(unit) => {
@@ -125,22 +169,24 @@ fn Auditor.check(edit self, event: Event, is_closed: [Bool], trips: [(Int, Int)]
         and unit.expires == @today + @plan.kinds[unit.kind].shelf_life_days
       @records.push(Record { unit, state: :stocked(0) })
     }
+    :shipped(trip) if trip.mode != :ordinary => @check_urgent(trip, is_closed)
     :shipped(trip) => {
       due = @today + @plan.trip_days(trip.from, trip.to, trip.unit.kind)
       expect not is_closed[trip.from] and not is_closed[trip.to] and trip.unit.expires >= due
-      @move(trip.unit, :stocked(trip.from), :traveling(trip.to, due))
+      @move(trip.unit, :stocked(trip.from), :traveling(trip.to, due, :ordinary))
       expect trips.has((trip.from, trip.to))
       if trip.from != 0 {
         expect @plan.sites[trip.from].shelves[trip.unit.kind].returns is some(rule)
           and trip.to == rule.to
           and trip.unit.expires <= @today + rule.days_left
-        expect @shelf(trip.from, trip.unit.kind).count(unit => unit.expires >= due)
-          >= @plan.level(trip.from, trip.unit.kind, @today).units
+        left = @shelf(trip.from, trip.unit.kind).count(unit => unit.expires >= due)
+        expect left >= @plan.level(trip.from, trip.unit.kind, @today).units
+        expect left >= @plan.sites[trip.from].shelves[trip.unit.kind].floor
       }
     }
     :arrived(trip) => {
-      expect trip.due <= @today and not is_closed[trip.to]
-      @move(trip.unit, :traveling(trip.to, trip.due), :stocked(trip.to))
+      expect trip.due <= @today and (trip.mode == :flown or not is_closed[trip.to])
+      @move(trip.unit, :traveling(trip.to, trip.due, trip.mode), :stocked(trip.to))
     }
     :issued(site, wanted, unit) => {
       candidates = @candidates(site, wanted)
@@ -152,7 +198,7 @@ fn Auditor.check(edit self, event: Event, is_closed: [Bool], trips: [(Int, Int)]
       state = @records[discard.unit.id].state
       expect discard.unit.expires == @today - 1
       expect if discard.was_traveling {
-        state is :traveling(to, _) and to == discard.site
+        state is :traveling(to, _, _) and to == discard.site
       } else {
         state == :stocked(discard.site)
       }

@@ -1,7 +1,7 @@
 // A slow, plain simulation, written from README.md and NOTES.md. The audit says that nothing
 // forbidden happens. This says exactly what does, down to how each tie is broken.
 import ./bank { Discard, Journey }
-import ./plans { Plan, kind_count }
+import ./plans { Plan, Source, kind_count }
 import ./scenario { Scenario }
 import ./simulation { Event }
 import ./stock { Unit }
@@ -35,6 +35,7 @@ fn Model.play_day(edit self, conditions: Conditions) -> List<Event> {
     for kind in 0..kind_count { @send_back(site, kind, reached) }
   }
 
+  for kind in 0..kind_count { @send_urgent(kind, conditions.is_closed) }
   for kind in 0..kind_count { @restock(served, kind) }
   @deliver(conditions.is_closed)
   @check_cover()
@@ -78,7 +79,8 @@ fn Model.collect(edit self, counts: [Size]) {
 }
 
 fn Model.deliver(edit self, is_closed: [Bool]) {
-  for trip in @traveling.filter(trip => trip.due <= @today and not is_closed[trip.to]) {
+  for trip in @traveling.filter(trip => trip.due <= @today) {
+    if is_closed[trip.to] and trip.mode != :flown { continue }
     @traveling.retain(other => other != trip)
     @stocks[trip.to].push(trip.unit)
     @events.push(:arrived(trip))
@@ -93,8 +95,11 @@ fn Model.good_on(self, site: Int, kind: Int, day: Int) -> List<Unit> {
 }
 
 fn Model.ship(edit self, unit: Unit, from: Int, to: Int) {
-  trip = Journey { unit, from, to, due: @today + @plan.trip_days(from, to, unit.kind) }
-  @stocks[from].retain(other => other != unit)
+  @set_out(Journey { unit, from, to, due: @today + @plan.trip_days(from, to, unit.kind) })
+}
+
+fn Model.set_out(edit self, trip: Journey) {
+  @stocks[trip.from].retain(other => other != trip.unit)
   @traveling.push(trip)
   @events.push(:shipped(trip))
 }
@@ -104,10 +109,57 @@ fn Model.send_back(edit self, site: Int, kind: Int, reached: [Int]) {
   if not reached.has(rule.to) { return }
 
   fit = @good_on(site, kind, @today + @plan.trip_days(site, rule.to, kind))
-  spare = max(fit.size - @plan.level(site, kind, @today).units, 0)
+  kept = max(@plan.level(site, kind, @today).units, @plan.sites[site].shelves[kind].floor)
+  spare = max(fit.size - kept, 0)
   for unit in fit[..spare] {
     if unit.expires <= @today + rule.days_left { @ship(unit, site, rule.to) }
   }
+}
+
+fn Model.send_urgent(edit self, kind: Int, is_closed: [Bool]) {
+  hospitals = List
+    .filled_by(@plan.sites.size - 1, index => index + 1)
+    .sorted_by(site => (-@plan.sites[site].shipping_days, site))
+  loop {
+    earlier_events = @events.size
+    for site in hospitals {
+      offers = @plan.sites[site].shelves[kind].sources.filter_map(
+        source => @urgent_offer(site, kind, source, is_closed)
+      )
+      if offers.first() is some(trip) { @set_out(trip) }
+    }
+
+    if @events.size == earlier_events { return }
+  }
+}
+
+// What a source would send, if it passes the five tests.
+fn Model.urgent_offer(self, to: Int, kind: Int, source: Source, is_closed: [Bool]) -> Journey? {
+  from = source.from
+  if from == to { return none }
+  if (is_closed[from] or is_closed[to]) and not source.by_air { return none }
+
+  due = @today + source.shipping_days
+  coming = @traveling
+    .filter(trip => trip.to == to and trip.unit.kind == kind and trip.unit.expires >= due)
+    .filter(trip => trip.mode != :ordinary or trip.due <= due)
+    .filter(trip => trip.mode == :flown or not is_closed[to])
+  if @good_on(to, kind, due).size + coming.size >= @plan.sites[to].shelves[kind].floor {
+    return none
+  }
+
+  fit = @good_on(from, kind, due)
+  if fit.size <= source.keep or fit.size <= @plan.sites[from].shelves[kind].floor { return none }
+
+  unit = fit[fit.size - 1]
+  var after = copy self
+  after.stocks[from].retain(other => other != unit)
+  for wanted, shelf in @plan.sites[from].shelves {
+    is_lost = @best(from, wanted) is not none and after.best(from, wanted) is none
+    if shelf.patients_per_day > 0.0 and is_lost { return none }
+  }
+
+  Journey { unit, from, to, due, mode: if source.by_air { :flown } else { :rushed } }
 }
 
 fn Model.restock(edit self, served: [Int], kind: Int) {

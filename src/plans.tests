@@ -20,12 +20,16 @@ pub type Reserve = nothing | always | until(Int)
 
 pub data Return { to: Int, days_left: Int, shipping_days: Int? }
 
+pub data Source { from: Int, shipping_days: Int, by_air: Bool, keep: Int }
+
 pub data Shelf {
   patients_per_day: F64 = 0.0,
   units_per_patient: Int = 1,
   levels: List<Level> = [],
   reserve: Reserve = :nothing,
   returns: Return? = none,
+  floor: Int = 0,
+  sources: List<Source> = [],  // Empty if the shelf has no urgent rule.
 }
 
 pub data Site {
@@ -79,6 +83,7 @@ pub fn Plan.draw() -> Plan {
   })
 
   hospital_count = 1 + Sim.below(4)
+  max_sources = Sim.below(4)
   var sites: List<Site> = [Site { shelves: List.filled(kind_count, Shelf {}) }]
   for site in 1..=hospital_count {
     sites.push(Site {
@@ -86,16 +91,23 @@ pub fn Plan.draw() -> Plan {
       weekdays: List.filled_by(Sim.below(2) * Sim.below(4), _ => Sim.below(7)),
       closure_chance: [0.0, 0.1, 0.3][Sim.below(3)],
       closure_days: 1 + Sim.below(4),
-      shelves: List.filled_by(kind_count, _ => draw_shelf(site, hospital_count)),
+      shelves: List.filled_by(kind_count, _ => draw_shelf(site, hospital_count, max_sources)),
     })
   }
 
   Plan { kinds, sites }
 }
 
-fn draw_shelf(site: Int, hospital_count: Int) -> Shelf {
+fn draw_shelf(site: Int, hospital_count: Int, max_sources: Int) -> Shelf {
   to = 1 + Sim.below(hospital_count)
   returns = Return { to, days_left: Sim.below(9), shipping_days: maybe(Sim.below(3)) }
+  sources = List.filled_by(Sim.below(max_sources + 1), _ => Source {
+    from: Sim.below(hospital_count + 1),
+    shipping_days: Sim.below(4),
+    by_air: Sim.below(2) == 1,
+    keep: Sim.below(2) * Sim.below(4),
+  })
+
   Shelf {
     patients_per_day: [0.0, 0.0, 0.1, 0.5, 2.0][Sim.below(5)],
     units_per_patient: 1 + Sim.below(3),
@@ -107,6 +119,8 @@ fn draw_shelf(site: Int, hospital_count: Int) -> Shelf {
     }),
     reserve: [Reserve.nothing, :always, :until(Sim.below(7))][Sim.below(3)],
     returns: if to == site { none } else { returns },
+    floor: if sources.is_empty() { 0 } else { Sim.below(5) },
+    sources,
   }
 }
 
@@ -129,6 +143,7 @@ pub fn Plan.file(self) -> Text {
         'stock': {@rules(shelf => shelf.levels.map(level => level.members()))},
         'reserve': {@rules(shelf => shelf.reserve_rules())},
         'returns': {@rules(shelf => shelf.return_rules())},
+        'urgent': {@rules(shelf => shelf.urgent_rules())},
         'schedule': {list(scheduled.map(site => @sites[site].schedule_rule(site)))}
       }]
     }
@@ -208,4 +223,14 @@ fn Shelf.return_rules(self) -> List<Text> {
   rule = @returns else return []
   trip = rule.shipping_days.map(days => ", 'shipping_days': {days}") else ""
   [", 'to': '{rule.to}', 'days_left': {rule.days_left}{trip}"]
+}
+
+fn Shelf.urgent_rules(self) -> List<Text> {
+  if @sources.is_empty() { return [] }
+  [", 'floor': {@floor}, 'sources': {list(@sources.map(source => source.entry()))}"]
+}
+
+fn Source.entry(self) -> Text {
+  from = if @from == 0 { "center" } else { "{@from}" }
+  "\{'from': '{from}', 'shipping_days': {@shipping_days}, 'by_air': {@by_air}, 'keep': {@keep}}"
 }
