@@ -84,7 +84,7 @@ fn compare(scenario: Scenario, options: Compare) {
   })
 
   io.with_stdout(add => {
-    if options.csv { return add(report.runs_as_csv(trials)) }
+    if options.csv { return add(report.runs_as_csv(scenario, trials)) }
     add(report.summary(scenario, trials))
     if options.by_site { add("\n{report.by_site(scenario, trials)}") }
     if options.by_type { add("\n{report.by_type(scenario, trials)}") }

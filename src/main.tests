@@ -106,6 +106,33 @@ test "the CSV has a row for each run, which doesn't depend on the other runs" wi
   })
 }
 
+// Returns the tables and the CSV, with these urgent rules in the second policy.
+fn reports_with(urgent: Str) -> (Text, Text) {
+  write_file("urgent.json", sample_text("{two_policies}, \"urgent\": [{urgent}]"))
+  command = "compare urgent.json --runs 3 --seed 5"
+  (run_command("{command} --by-site").stdout, run_command("{command} --csv").stdout)
+}
+
+test "urgent supply is reported if any policy has a rule for it, even one that asks for nothing"
+    with scenarios {
+  with_tool(() => {
+    (tables, rows) = reports_with(`{"floor": 0}`)
+    expect tables.lines()[11..16] == [
+      "Shipments                131.0    0.0",
+      "  urgent by road           0.0    0.0",
+      "  flights                  0.0    0.0",
+      "Urgent units               0.0    0.0",
+      "Units returned             0.0    0.0",
+    ]
+    expect tables.contains("Scarce issued  Urgent in  Urgent out\n")
+    expect rows.contains(",closing_traveling,urgent_by_road,flights,urgent_units\n")
+
+    (plain_tables, plain_rows) = reports_with("")
+    expect plain_tables.starts_with(summary) and plain_tables.contains("Scarce issued\n")
+    expect plain_rows.contains(",closing_traveling\n")
+  })
+}
+
 test "a trace is of the same run that compare counts" with scenarios {
   with_tool(() => {
     rows = run_command("trace plan.json --policy trial --seed 5").stdout.lines().map(row => "{row}")

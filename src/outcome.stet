@@ -1,5 +1,5 @@
 // Adds up the events of one run.
-import ./bank { Bank, Site, center }
+import ./bank { Bank, Mode, Site, center }
 import ./network { Network }
 import ./policy { Policy }
 import ./scenario { Scenario }
@@ -21,6 +21,10 @@ pub type Measure =
   | scarce_issued
   | scarce_substitutes
   | scarce_expired
+  | urgent_by_road  // This counts shipments.
+  | flights
+  | urgent_units  // These count for the site that they go to.
+  | urgent_out    // The same units, for the site that they leave.
 
 pub type Counts { values: List<Int> }
 
@@ -68,13 +72,21 @@ fn census(bank: Bank) -> Census {
 }
 
 fn Outcome.add_day(edit self, network: Network, events: [Event]) {
-  var routes = Set<(Site, Site)>()
+  var routes = Set<(Site, Site, Mode)>()
   for event in events {
     match event {
       :collected(unit) => @add(:collected, center, unit.kind)
       :shipped(journey) => {
-        routes.add((journey.from, journey.to))
-        if journey.from != center { @add(:returned, journey.from, journey.unit.kind) }
+        routes.add((journey.from, journey.to, journey.mode))
+        match journey.mode {
+          :ordinary => if journey.from != center {
+            @add(:returned, journey.from, journey.unit.kind)
+          }
+          :rushed | :flown => {
+            @add(:urgent_units, journey.to, journey.unit.kind)
+            @add(:urgent_out, journey.from, journey.unit.kind)
+          }
+        }
       }
       :arrived(_) => {}
       :issued(site, wanted, unit) => {
@@ -99,8 +111,13 @@ fn Outcome.add_day(edit self, network: Network, events: [Event]) {
     }
   }
 
-  // All that leaves one site for another on one day is one shipment, counted where it's going.
-  for (_, to) in routes { @by_site[to].add(:shipments, 1) }
+  // All that leaves one site for another on one day, by one mode, is one shipment. It's counted
+  // where it's going.
+  for (_, to, mode) in routes {
+    @by_site[to].add(:shipments, 1)
+    if mode is :rushed { @by_site[to].add(:urgent_by_road, 1) }
+    if mode is :flown { @by_site[to].add(:flights, 1) }
+  }
 }
 
 fn Outcome.add(edit self, measure: Measure, site: Site, kind: Kind, amount: Int = 1) {

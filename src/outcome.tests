@@ -20,7 +20,9 @@ fn Counts.summary(self) -> Text {
     .join(", ")
 }
 
-fn shipped(from: Site, to: Site) -> Event { :shipped(Journey { unit: common, from, to, due: 1 }) }
+fn shipped(from: Site, to: Site, mode: Mode = :ordinary) -> Event {
+  :shipped(Journey { unit: common, from, to, due: 1, mode })
+}
 
 test "events are counted by site and by kind" {
   outcome = outcome_of([
@@ -57,6 +59,18 @@ test "a shipment is one route on one day" {
   ])
   expect outcome.by_site.map(counts => counts.get(:shipments)) == [0, 3, 0, 1]
   expect outcome.by_site.map(counts => counts.get(:returned)) == [0, 0, 0, 2]
+}
+
+test "ordinary, rushed and flown units are separate shipments, and a loan isn't a return" {
+  modes: List<Mode> = [:ordinary, :rushed, :flown, :rushed, :flown]
+  outcome =
+    outcome_of([modes.map(mode => shipped(city, north, mode)), [shipped(center, north, :flown)]])
+  expect outcome.by_site.map(counts => counts.summary()) == [
+    "urgent_out 1",
+    "returned 1, urgent_out 4",
+    "",
+    "shipments 4, urgent_by_road 1, flights 2, urgent_units 5",
+  ]
 }
 
 test "the counts balance, and every policy meets the same donors and patients" (

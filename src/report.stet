@@ -11,7 +11,7 @@ import ./scenario { Scenario }
 pub data Trial { policy: Text, runs: List<Outcome> }
 
 pub fn summary(scenario: Scenario, trials: [Trial]) -> Text {
-  rows: List<List<Text>> = [
+  var rows: List<List<Text>> = [
     [""] + trials.map(trial => trial.policy),
     total_row("Units needed", trials, :needed),
     total_row("Units short", trials, :short),
@@ -21,6 +21,14 @@ pub fn summary(scenario: Scenario, trials: [Trial]) -> Text {
     total_row("Units expired", trials, :expired),
     mean_row("  at the center", trials, run => run.by_site[center].get(:expired)),
     total_row("Shipments", trials, :shipments),
+  ]
+  if scenario.has_urgent_rules() {
+    rows.push(total_row("  urgent by road", trials, :urgent_by_road))
+    rows.push(total_row("  flights", trials, :flights))
+    rows.push(total_row("Urgent units", trials, :urgent_units))
+  }
+
+  rows += [
     total_row("Units returned", trials, :returned),
     total_row("Substitutes issued", trials, :substitutes),
     total_row("Scarce units issued", trials, :scarce_issued),
@@ -39,14 +47,19 @@ pub fn summary(scenario: Scenario, trials: [Trial]) -> Text {
 }
 
 pub fn by_site(scenario: Scenario, trials: [Trial]) -> Text {
+  var columns: List<(Text, Measure)> = [
+    ("Uncovered days", :uncovered_days),
+    ("Shipments in", :shipments),
+    ("Scarce issued", :scarce_issued),
+  ]
+  if scenario.has_urgent_rules() {
+    columns += [("Urgent in", :urgent_units), ("Urgent out", :urgent_out)]
+  }
+
   breakdown(
     "Site",
     scenario.network.sites.map(site => site.name),
-    [
-      ("Uncovered days", :uncovered_days),
-      ("Shipments in", :shipments),
-      ("Scarce issued", :scarce_issued),
-    ],
+    columns,
     trials,
     (run, site) => run.by_site[site],
   )
@@ -63,25 +76,37 @@ pub fn by_type(scenario: Scenario, trials: [Trial]) -> Text {
 }
 
 // Has a row of exact totals for each run, for those who want to do their own statistics.
-pub fn runs_as_csv(trials: [Trial]) -> Text {
+pub fn runs_as_csv(scenario: Scenario, trials: [Trial]) -> Text {
   var writer = csv.Writer.for_people(',', line_ending: :lf)
   censuses: List<Text> = [
     "opening_stocked", "opening_traveling", "closing_stocked", "closing_traveling",
   ]
   labels: List<Text> = ["policy", "seed"]
-  writer.write_row(labels + Measure.all.map(measure => "{measure.name}") + censuses)
+  usual = Measure.all.filter(
+    measure => measure is not :urgent_by_road | :flights | :urgent_units | :urgent_out
+  )
+  urgent: List<Measure> = if scenario.has_urgent_rules() {
+    [:urgent_by_road, :flights, :urgent_units]
+  } else {
+    []
+  }
+
+  writer.write_row(labels + names(usual) + censuses + names(urgent))
 
   for trial in trials {
     for run in trial.runs {
       numbers = [run.seed]
-        + Measure.all.map(measure => run.total(measure))
+        + usual.map(measure => run.total(measure))
         + [run.opening.stocked, run.opening.traveling, run.closing.stocked, run.closing.traveling]
+        + urgent.map(measure => run.total(measure))
       writer.write_row([trial.policy] + numbers.map(number => "{number}"))
     }
   }
 
   writer.take_text()
 }
+
+fn names(measures: [Measure]) -> List<Text> { measures.map(measure => "{measure.name}") }
 
 // Has a row for each group and policy. `counts` finds one group's counts in a run.
 fn breakdown(

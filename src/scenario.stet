@@ -57,6 +57,8 @@ pub fn Scenario.read(source: [u8]) -> Scenario {
   }
 }
 
+pub fn Scenario.has_urgent_rules(self) -> Bool { @policies.any(policy => policy.has_urgent_rules) }
+
 fn check_some(place: Str, count: Size) {
   if count == 0 { fail Invalid { place, reason: "at least one is needed" } }
 }
