@@ -1,8 +1,11 @@
 // These tests run the real main on a simulated machine.
-import server/scenarios { CommandResult, run_command, start_command, write_file }
+import server/scenarios { CommandResult, read_file, run_command, start_command, write_file }
 import ./samples { sample_text }
 
 const manitoba: [u8] = embed "../examples/manitoba.json"
+
+// Scenarios with urgent rules, and the output that the owner gave for each.
+const golden = embed "golden/"
 
 fn with_tool(scene: fn()) {
   scenarios.run(main, autostart: false, files: [("plan.json", sample_text(two_policies))], scene)
@@ -133,6 +136,22 @@ test "urgent supply is reported if any policy has a rule for it, even one that a
   })
 }
 
+test "urgent supply gives the outputs that the owner worked out" with scenarios {
+  (command, output_file) = each(
+    ("trace closed_road.json --policy p --seed 2", "closed_road.txt"),
+    ("trace lenders.json --policy p --seed 15", "lenders.txt"),
+    ("trace turns.json --policy p --seed 3", "turns.txt"),
+    ("compare last_unit.json --runs 1 --seed 1 --csv", "last_unit.txt"),
+    ("trace returns.json --policy p --seed 45", "returns.txt"),
+    ("compare by_site.json --runs 1 --seed 237 --by-site", "by_site.txt"),
+  )
+  with_tool(() => {
+    for (name, contents) in golden { write_file(name, contents) }
+    stdout = read_file(output_file) else panic("each case has its output")
+    expect run_command(command) == CommandResult { stdout }
+  })
+}
+
 test "a trace is of the same run that compare counts" with scenarios {
   with_tool(() => {
     rows = run_command("trace plan.json --policy trial --seed 5").stdout.lines().map(row => "{row}")
@@ -174,6 +193,17 @@ test "a mistake in the scenario is reported with its place" with scenarios {
     expect complaint(`"stock": []`, `"stock": [{"unit": 1}]`)
       == "bloodplan: bad.json: line 18: policies[0].stock[0].unit: unit isn't allowed here. Did you mean units?\n"
     expect complaint(`"days": 60,`, `"days": 60`).starts_with("bloodplan: bad.json: line 2: ")
+  })
+}
+
+test "an unknown source, or a floor without any, exits with 2" with scenarios {
+  with_tool(() => {
+    unknown =
+      `"urgent": [{"floor": 1, "sources": [{"from": "Churchill", "shipping_days": 0}]}], "stock"`
+    expect complaint(`"stock"`, unknown)
+      == "bloodplan: bad.json: policy \"trial\", urgent[0]: there's no hospital \"Churchill\"\n"
+    expect complaint(`"stock"`, `"urgent": [{"floor": 1}], "stock"`)
+      == "bloodplan: bad.json: policy \"trial\", urgent[0]: a floor above 0 needs sources\n"
   })
 }
 
