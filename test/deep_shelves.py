@@ -21,6 +21,15 @@ def policies(shelf_life):
             "stock": [huge, {"hospitals": ["Town"], "season": WINTER}],
             "returns": [{"to": "City", "days_left": half_life}],
         },
+        "all the stock is lent or flown to one hospital": {
+            "stock": [huge],
+            "urgent": [
+                {"hospitals": ["City"], "floor": 1_000_000, "sources": [
+                    {"from": "Town", "shipping_days": 1},
+                    {"from": "center", "shipping_days": 1, "by_air": True, "keep": 500},
+                ]},
+            ],
+        },
     }
 
 

@@ -1,6 +1,6 @@
 #!/usr/bin/env python3
 """Runs the built program on a network the size of all of Canada's: 300 hospitals, and over 800,000
-units a year."""
+units a year. It tries no urgent supply, a usual floor and the highest one."""
 import csv
 import json
 import os
@@ -34,6 +34,13 @@ scenario = {
         "returns": [{"hospitals": remote, "to": "hospital 0", "days_left": 12}],
     }],
 }
+sources = [{"from": f"hospital {n}", "shipping_days": 1, "keep": 5} for n in range(5)]
+sources.append({"from": "center", "shipping_days": 0, "by_air": True})
+scenario["policies"] += [
+    scenario["policies"][0]
+    | {"name": f"floor {floor}", "urgent": [{"floor": floor, "sources": sources}]}
+    for floor in (2, 1_000_000)
+]
 with open("national.json", "w") as file:
     json.dump(scenario, file)
 
@@ -41,15 +48,17 @@ output = subprocess.run(
     [os.environ["PROGRAM"], "compare", "national.json", "--runs", "1", "--csv"],
     check=True, capture_output=True, text=True,
 ).stdout
-[row] = csv.DictReader(output.splitlines())
+rows = list(csv.DictReader(output.splitlines()))
 
 
-def total(*columns):
+def total(row, *columns):
     return sum(int(row[column]) for column in columns)
 
 
-assert abs(total("collected") - 2300 * 365) < 5000, row
-assert abs(total("needed") - 2040 * 365) < 7000, row
-assert total("opening_stocked", "opening_traveling", "collected") == total(
-    "issued", "expired", "closing_stocked", "closing_traveling"
-), row
+assert [int(row["flights"]) > 0 for row in rows] == [False, True, True], rows
+for row in rows:
+    assert abs(total(row, "collected") - 2300 * 365) < 5000, row
+    assert abs(total(row, "needed") - 2040 * 365) < 7000, row
+    assert total(row, "opening_stocked", "opening_traveling", "collected") == total(
+        row, "issued", "expired", "closing_stocked", "closing_traveling"
+    ), row
