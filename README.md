@@ -1,6 +1,6 @@
 # Blood Shelf Life Planner
 
-`bloodplan` simulates dated blood units moving between a center and its hospitals. You describe your network and some policies for stocking, substitution and returns. It runs each policy on the same seeded days, and compares shortages, expired units, shipments and use of the scarcest types.
+`bloodplan` simulates dated blood units moving between a center and its hospitals. You describe your network and some policies for stocking, substitution, returns and urgent supply. It runs each policy on the same seeded days, and compares shortages, expired units, shipments and use of the scarcest types.
 
 ## Running it
 
@@ -38,7 +38,7 @@ On hand at the start      1186.9   1145.9   1149.9   1174.6   1179.7
 The example's numbers are invented, and its substitution table isn't clinical advice.
 
 - **Hospital days uncovered** counts the days on which a hospital had nothing to give one of the types in its demand, whether or not such a patient came. That's judged after the day's deliveries and before its patients, and leaves out a type whose rate there is 0. It shows the risk at a hospital too small to have many shortages.
-- **A shipment** is all that leaves one site for another on one day, including returns.
+- **A shipment** is all that leaves one site for another on one day, including returns. Ordinary, rushed and flown units are separate shipments.
 - If much more is stocked at the end than was on hand at the start, a surplus was still building up and expiry is understated. Lengthen `warm_up_days`.
 
 | Command | What it prints |
@@ -63,24 +63,86 @@ Start from [examples/manitoba.json](examples/manitoba.json). A field that's show
 | A demand | `product`, `patients_per_day`, `units_per_patient` = 1, and `type`?. Without a type, patients are divided in proportion to `patient_share`. |
 | A closure | `hospitals`, `season` = all year, `chance_per_day` = 1, and `days` = 1. On each open day in season, the road closes by that chance, for that many days. So with just a season, it's closed throughout. |
 | A season | `from` and `to`, such as `"12-01"` and `"03-31"`, both included, every year. |
-| A policy | `name`, and lists of rules: `stock`, `reserve`?, `returns`? and `schedule`?. |
+| A policy | `name`, and lists of rules: `stock`, `reserve`?, `returns`?, `schedule`? and `urgent`?. |
+| An urgent rule's source | `from` (a hospital or `"center"`), `shipping_days`, `by_air` = false, and `keep` = 0. |
 
 Rates are means, and each day's count is drawn from a Poisson distribution.
 
 ### Policy rules
 
-A `stock`, `reserve` or `returns` rule can be limited by `hospitals`, `product` and `types`, and otherwise covers them all. Where rules of one sort overlap, the last one replaces the others.
+A `stock`, `reserve`, `returns` or `urgent` rule can be limited by `hospitals`, `product` and `types`, and otherwise covers them all. Where rules of one sort overlap, the last one replaces the others.
 
 | Rule | What it does |
 |-|-|
 | `stock` | Keeps each shelf, which is one type at one hospital, at the larger of `units` = 0 and `days_of_demand` = 0, rounded up. With `season`?, it only applies to what's sent then, so begin it in time to get ahead of a closure. Only units that will have `min_days_left` = 0 when a shipment arrives count toward the level. `send` is `"oldest"` or `"freshest"`, and by default is freshest only for a shelf that makes returns. A shelf with no rule isn't stocked. |
 | `reserve` | Keeps these types for their own patients, or only until a unit has `until_days_left`? or fewer. `"reserve": [{}]` turns substitution off. With no rule, the whole table is used. |
-| `returns` | Sends units with `days_left` or fewer `to` another hospital, as long as the shelf keeps that day's level. The center doesn't count units that old toward the level, so it sends fresher ones to relieve them. The trip takes `shipping_days` = the two hospitals' shipping days together. |
+| `returns` | Sends units with `days_left` or fewer `to` another hospital, as long as the shelf keeps the larger of that day's level and its floor. The center doesn't count units that old toward the level, so it sends fresher ones to relieve them. The trip takes `shipping_days` = the two hospitals' shipping days together. |
 | `schedule` | Ships to `hospitals` = all, and sends their returns, only on `weekdays`, such as `["mon", "thu"]`. With no rule, that's every day. A trip that a closure stops is made as soon as the roads at both ends are open. |
+| `urgent` | Brings a shelf up to its `floor`, in units, on any day. They come from `sources` = none, in order of preference. A floor of 0 asks for nothing, and any other needs a source. See [Urgent supply](#urgent-supply). |
 
-Each day, expired units are discarded, donations come in, shipments arrive, returns leave, the center restocks, and then patients are treated. A shipment of 0 days is in time for them.
+Each day, expired units are discarded, donations come in, shipments arrive, returns leave, urgent units leave, the center restocks, and then patients are treated. A shipment of 0 days is in time for them.
 
-Each hospital has one road, and the center is never closed. A unit only leaves on a day when the roads at both ends are open. Once it's due, it waits for as long as the road at the far end is closed, and may expire there. No other closure delays it: neither one that's over by the day it's due, nor one at the hospital that it has left. [NOTES.md](NOTES.md) has the finer rules.
+Each hospital has one road, and the center is never closed. A unit only leaves on a day when the roads at both ends are open. Once it's due, it waits for as long as the road at the far end is closed, and may expire there. No other closure delays it: neither one that's over by the day it's due, nor one at the hospital that it has left. A flight ignores closures, leaving and arriving. [NOTES.md](NOTES.md) has the finer rules.
+
+### Urgent supply
+
+[examples/urgent.json](examples/urgent.json) weighs urgent trips against deeper shelves, for two hospitals that get one truck a week. They stock 3 units of each type under "lean", and 8 under "deep". "urgent" is "lean" with this rule, by which a shelf that's below 2 borrows from Thompson, or else has blood flown in:
+
+```json
+"urgent": [
+  {"hospitals": ["Gillam", "Lynn Lake"], "floor": 2, "sources": [
+    {"from": "Thompson", "shipping_days": 1, "keep": 4},
+    {"from": "center", "shipping_days": 0, "by_air": true}
+  ]}
+]
+```
+```
+out/bloodplan compare examples/urgent.json
+```
+```
+2027-07-01 to 2028-06-29, after 365 days of warm-up. Means of 20 runs, with seeds 1 to 20.
+Scarce types: red cells O-.
+
+                           lean    deep  urgent
+Units needed             2114.3  2114.3  2114.3
+Units short                 9.3     4.6     2.3
+  in the worst run           22      27      15
+Patients short              5.7     3.0     1.5
+Hospital days uncovered    43.1     9.1     2.2
+Units expired             224.0   217.7   211.5
+  at the center             0.0     0.0     0.0
+Shipments                 612.9   594.8   723.8
+  urgent by road            0.0     0.0    66.3
+  flights                   0.0     0.0    16.5
+Urgent units                0.0     0.0   100.0
+Units returned              0.0     0.0     0.0
+Substitutes issued         23.4     5.5    10.3
+Scarce units issued       338.3   320.1   327.0
+  as substitutes           23.4     5.5    10.3
+Scarce units expired      131.4   150.9   142.5
+
+On hand at the start      189.5   148.6   174.1
++ collected              2366.8  2366.8  2366.8
+- issued                 2105.0  2109.8  2112.1
+- discarded               224.0   217.7   211.5
+= stocked at the end      219.4   179.3   208.6
+  and traveling             7.9     8.7     8.8
+```
+
+Types are taken in the scenario's order. For each, hospitals take turns, farthest from the center first and then as listed, until a whole round sends nothing. On its turn a hospital gets one unit of that very type: the freshest at its first source that passes these five tests. The *due day* is today plus that source's `shipping_days`.
+
+1. The source isn't the hospital itself.
+2. Both roads are open today, or it's by air.
+3. The hospital has fewer units than its floor that will be good on the due day. That counts those on its shelf, urgent ones on their way whenever they're due, and others on their way that are due by the due day. While its road is closed, nothing that's coming by road counts.
+4. The source's shelf holds more units that will be good on the due day than the larger of `keep` and its own floor. Its level doesn't matter.
+5. Losing that unit wouldn't leave the source with nothing for a type of patient that it can serve now, among those whose rate there is above 0. That goes by the table and its own reserves.
+
+`keep` binds only urgent sending. Urgent units count toward a level like any others on their way, and those that go by road wait at a closed one.
+
+In a trace, an urgent unit leaves as `rushed` (by road) or `flown`, in place of `shipped`. It isn't counted as returned. If any policy has an urgent rule:
+- The summary has the three rows after "Shipments" above, of which "urgent by road" and "flights" count shipments.
+- `--csv` ends with the same three: `urgent_by_road`, `flights` and `urgent_units`.
+- `--by-site` ends with "Urgent in" and "Urgent out", in units, counted on the day they leave.
 
 ## What's proved, and what's tested
 

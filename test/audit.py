@@ -1,16 +1,24 @@
 #!/usr/bin/env python3
-"""Checks the built program's trace of the example against the scenario file itself, and works out
-the comparison's CSV and tables again from that trace."""
+"""Checks the built program's trace of an example against the scenario file itself, and works out
+the comparison's CSV and tables again from that trace. It also checks that README.md shows what the
+example prints."""
 import csv
 import json
 import os
 import re
 import subprocess
+import sys
 from collections import Counter, defaultdict
 from datetime import date
 from pathlib import Path
 
-EXAMPLE = Path(__file__).resolve().parent.parent / "examples" / "manitoba.json"
+ROOT = Path(__file__).resolve().parent.parent
+if len(sys.argv) == 1:
+    for name in ("manitoba.json", "urgent.json"):
+        subprocess.run([sys.executable, __file__, name], check=True)
+    sys.exit()
+
+EXAMPLE = ROOT / "examples" / sys.argv[1]
 scenario = json.loads(EXAMPLE.read_text())
 products = {product["name"]: product for product in scenario["products"]}
 accepts = {
@@ -56,11 +64,16 @@ def audit(rows):
             seen.add(unit)
             shelf[unit] = row["expires"]
             counts.update(collected=1)
-        elif event == "shipped":
+        elif event in ("shipped", "rushed", "flown"):
             del shelf[unit]
             traveling[unit] = row["other_site"]
-            route = (row["date"], site, row["other_site"])
-            counts.update(shipments=route not in routes, returned=site != "center")
+            route = (row["date"], site, row["other_site"], event)
+            counts.update(shipments=route not in routes)
+            if event == "shipped":
+                counts.update(returned=site != "center")
+            else:
+                counts.update(urgent_units=1, urgent_out=1)
+                counts["flights" if event == "flown" else "urgent_by_road"] = route not in routes
             routes.add(route)
         elif event == "arrived":
             assert traveling.pop(unit) == site, row
@@ -92,7 +105,8 @@ def audit(rows):
             for measure, count in counts.items():
                 blood_type = row["patient_type" if measure in ("needed", "short") else "type"]
                 groups[f"{product} {blood_type}"][measure] += count
-                groups[row["other_site"] if measure == "shipments" else site][measure] += count
+                is_inbound = measure in ("shipments", "urgent_units")
+                groups[row["other_site"] if is_inbound else site][measure] += count
 
     totals.update(closing_stocked=sum(map(len, shelves.values())), closing_traveling=len(traveling))
     return totals, groups
@@ -117,6 +131,11 @@ _, summary, balance, by_site, by_type = (
 
 assert summary[0] == list(audits)
 for column, (totals, groups) in enumerate(audits.values(), start=1):
+    urgent_rows = {
+        "urgent by road": totals["urgent_by_road"],
+        "flights": totals["flights"],
+        "Urgent units": totals["urgent_units"],
+    } if any(policy.get("urgent") for policy in scenario["policies"]) else {}
     assert {row[0]: int(row[column]) for row in summary[1:] + balance} == {
         "Units needed": totals["needed"],
         "Units short": totals["short"],
@@ -126,6 +145,7 @@ for column, (totals, groups) in enumerate(audits.values(), start=1):
         "Units expired": totals["expired"],
         "at the center": groups["center"]["expired"],
         "Shipments": totals["shipments"],
+        **urgent_rows,
         "Units returned": totals["returned"],
         "Substitutes issued": totals["substitutes"],
         "Scarce units issued": totals["scarce_issued"],
@@ -143,7 +163,7 @@ MEASURES = {
     "Needed": "needed", "Short": "short", "Expired": "expired", "Returned": "returned",
     "Uncovered days": "uncovered_days", "Shipments in": "shipments",
     "Scarce issued": "scarce_issued", "Collected": "collected", "Issued": "issued",
-    "As substitutes": "substitutes",
+    "As substitutes": "substitutes", "Urgent in": "urgent_units", "Urgent out": "urgent_out",
 }
 for (header, *rows), size in (by_site, len(scenario["hospitals"]) + 1), (by_type, len(accepts)):
     assert len(rows) == size * len(audits)
@@ -154,3 +174,7 @@ for (header, *rows), size in (by_site, len(scenario["hospitals"]) + 1), (by_type
         _, groups = audits[policy]
         expected = [str(groups[group][MEASURES[title]]) for title in header[2:]]
         assert numbers == expected, (group, row, expected)
+
+printed = subprocess.check_output([os.environ["PROGRAM"], "compare", EXAMPLE], text=True)
+shown = f"compare examples/{EXAMPLE.name}\n```\n```\n{printed}```"
+assert shown in (ROOT / "README.md").read_text(), printed
