@@ -7,10 +7,12 @@ import ./policy { Policy }
 import ./returns
 import ./simulation { Event }
 import ./stock { Day, Kind, Unit }
+import ./urgent
 import ./world { Patient }
 
-// A unit only leaves if the roads at both ends are open, and it will be in date when its shipping
-// time is up. It only arrives once it's due, and if it's flown or the road at the far end is open.
+// A unit only leaves if it will be in date when its shipping time is up, and only arrives once it's
+// due. Unless it's on a flight that the policy lists, it needs the roads at both ends open to
+// leave, and the far one to arrive.
 pub spec fn travels_by_rule(
   event: Event,
   network: Network,
@@ -19,6 +21,8 @@ pub spec fn travels_by_rule(
   is_closed: [Bool],
 ) -> Bool {
   match event {
+    :shipped(journey) if journey.mode is not :ordinary =>
+      urgent.is_by_rule(journey, policy, today, is_closed)
     :shipped(journey) => is_closed.get(journey.to) == false
       and journey.due <= journey.unit.expires
       and if journey.from == center {

@@ -19,7 +19,7 @@ data Order {
 
 // Nothing is sent where it can't go today, or if it would expire before it's due.
 spec fn is_sound(journey: Journey, trips: Set<Trip>) -> Bool {
-  is_on_a_trip(journey, trips) and journey.due <= journey.unit.expires
+  journey.mode is :ordinary and is_on_a_trip(journey, trips) and journey.due <= journey.unit.expires
 }
 
 // Whether this leaves the center today, and takes its hospital's shipping time.

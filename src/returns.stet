@@ -27,6 +27,7 @@ spec fn good_on(shelf: [Unit], day: Int) -> Int { shelf.count(unit => unit.expir
 
 spec fn is_sound(journey: Journey, bank: Bank, policy: Policy, trips: Set<Trip>) -> Bool {
   journey.from != center
+    and journey.mode is :ordinary
     and is_on_a_trip(journey, trips)
     and is_by_rule(journey, policy, bank.today)
     and was_spare(journey, bank, policy)
@@ -68,6 +69,7 @@ fn send_one(edit bank: Bank, site: Site, kind: Kind, route: ReturnRoute, level: 
   claim if result is some(journey) {
     bank.has_shipped(old bank, [journey])
       and (journey.from, journey.unit.kind, journey.to) == (site, kind, route.to)
+      and journey.mode is :ordinary
       and journey.due == bank.today + route.shipping_days
       and journey.unit.expires <= bank.today + route.days_left
       and good_on(bank.shelf(site, kind), journey.due) >= level

@@ -12,8 +12,42 @@ data Supply { network: read Network, policy: read Policy, is_closed: [Bool], kin
 // of the units that are on their way and count toward the floor.
 data Request { source: Source, coming: Size }
 
+// Whether the policy lists this route and shipping time for the shelf that the unit is going to. It
+// has to be open, or listed as by air, and the unit has to last until it's due.
+pub spec fn is_by_rule(journey: Journey, policy: Policy, today: Day, is_closed: [Bool]) -> Bool {
+  journey.from != journey.to
+    and journey.due <= journey.unit.expires
+    and (journey.mode is :flown
+      or (is_closed.get(journey.from) == false and is_closed.get(journey.to) == false))
+    and any source in sources_of(policy, journey.to, journey.unit.kind) {
+      is_from(journey, source, today)
+    }
+}
+
+spec fn is_from(journey: Journey, source: Source, today: Day) -> Bool {
+  journey.from == source.from
+    and journey.due == today + source.shipping_days
+    and if source.by_air { journey.mode is :flown } else { journey.mode is :rushed }
+}
+
+spec fn sources_of(policy: Policy, site: Site, kind: Kind) -> [Source] {
+  if policy.sites.get(site) is some(plan) and plan.shelves.get(kind) is some(shelf) {
+    shelf.sources
+  } else {
+    []
+  }
+}
+
+spec fn Supply.lists(self, site: Site, requests: [Request]) -> Bool {
+  sources = sources_of(@policy, site, @kind)
+  requests.size == sources.size and every at, request in requests { request.source == sources[at] }
+}
+
 // Sends all of today's urgent units.
 pub fn send(edit bank: Bank, network: Network, policy: Policy, is_closed: [Bool]) -> List<Journey> {
+  claim bank.has_shipped(old bank, result)
+  claim every journey in result { is_by_rule(journey, policy, bank.today, is_closed) }
+
   if not policy.has_urgent_rules { return [] }
 
   farthest_first = List
@@ -30,12 +64,17 @@ pub fn send(edit bank: Bank, network: Network, policy: Policy, is_closed: [Bool]
 
 // Goes round the sites in this order, until none of them can get another unit.
 fn Supply.take_turns(self, edit bank: Bank, order: [Site]) -> List<Journey> {
+  claim bank.has_shipped(old bank, result)
+  claim every journey in result { is_by_rule(journey, @policy, bank.today, @is_closed) }
+
   var requests = @open_requests(bank), journeys = List<Journey>()
 
   // Sources only lose units here, so a site that gets nothing is done, unless it lends a unit. It
   // may then lack one that would have lasted until a slow source's due day.
   var is_done = List.filled(order.size, false)
   while is_done.has(false) {
+    invariant every site, listed in requests { @lists(site, listed) }
+
     for site in order {
       if is_done[site] { continue }
       journey = @take_turn(edit bank, site, requests[site]) else {
@@ -54,6 +93,8 @@ fn Supply.take_turns(self, edit bank: Bank, order: [Site]) -> List<Journey> {
 
 // Returns each site's requests, in order of preference.
 fn Supply.open_requests(self, bank: Bank) -> List<List<Request>> {
+  claim every site, requests in result { @lists(site, requests) }
+
   var requests = @policy.sites.map(plan => plan.shelves[@kind].sources.map(source => Request {
     source,
     coming: 0,
@@ -68,6 +109,9 @@ fn Supply.open_requests(self, bank: Bank) -> List<List<Request>> {
 
 // `requests` are those of the site that the journey goes to.
 fn Supply.count_coming(self, edit requests: List<Request>, journey: Journey, today: Day) {
+  claim requests.size == old requests.size
+  claim every at, request in requests { request.source == (old requests)[at].source }
+
   if journey.unit.kind != @kind or (@is_closed[journey.to] and journey.mode is not :flown) {
     return
   }
@@ -82,6 +126,13 @@ fn Supply.count_coming(self, edit requests: List<Request>, journey: Journey, tod
 
 // Sends a site the freshest unit at its first source that may send one.
 fn Supply.take_turn(self, edit bank: Bank, to: Site, requests: [Request]) -> Journey? {
+  proved require @lists(to, requests)
+  claim match result {
+    some(journey) =>
+      bank.has_shipped(old bank, [journey]) and is_by_rule(journey, @policy, bank.today, @is_closed)
+    none => identical(bank, old bank)
+  }
+
   source = (try requests.first_where(request => @may_send(bank, to, request))).source
   freshest = bank.stocks[source.from].shelves[@kind].size - 1
   mode = if source.by_air { Mode.flown } else { Mode.rushed }
