@@ -66,6 +66,27 @@ pub spec fn has_nothing_for(bank: Bank, policy: Policy, site: Site, wanted: Kind
   }
 }
 
+// Whether a hospital has no other unit than this one for some type of patient that may come there.
+pub spec fn is_last_cover(
+  bank: Bank,
+  network: Network,
+  policy: Policy,
+  site: Site,
+  unit: Unit,
+) -> Bool {
+  network.sites.get(site) is some(facility) and any demand in facility.demand {
+    demand.patients_per_day > 0.0 and is_last_for(bank, policy, site, demand.kind, unit)
+  }
+}
+
+pub spec fn is_last_for(bank: Bank, policy: Policy, site: Site, wanted: Kind, unit: Unit) -> Bool {
+  is_allowed(bank, policy, site, wanted, unit) and every other: Unit {
+    if bank.copies_at(site, other) > Int(other == unit) {
+      not is_allowed(bank, policy, site, wanted, other)
+    }
+  }
+}
+
 // A patient's unit was in date and allowed, and no better one is left at their hospital. If they
 // went short, nothing that's allowed is left there. `bank` is from later on the same day.
 pub spec fn treats_by_rule(event: Event, bank: Bank, policy: Policy) -> Bool {

@@ -63,8 +63,22 @@ pub fn Rules.choose(self, stock: Stock, wanted: Kind) -> Unit? {
   best
 }
 
+// Whether a patient may have the oldest unit of this kind.
+pub spec fn Rules.has_for(self, stock: Stock, wanted: Kind, kind: Kind) -> Bool {
+  kind < stock.shelves.size
+    and stock.shelves[kind].units().first() is some(oldest)
+    and @allow(wanted, oldest)
+}
+
+pub spec fn Rules.has_only(self, stock: Stock, wanted: Kind, kind: Kind) -> Bool {
+  @has_for(stock, wanted, kind)
+    and every other: Kind { other == kind or not @has_for(stock, wanted, other) }
+}
+
 // Whether this is the one kind that the stock has for a patient.
 pub fn Rules.relies_on(self, stock: Stock, wanted: Kind, kind: Kind) -> Bool {
+  claim result == @has_only(stock, wanted, kind)
+
   usable = ([wanted] + @table.substitutes[wanted]).filter(
     other => stock.shelves[other].get(0) is some(oldest)
       and (other == wanted or @releases[other].covers(oldest.expires - @today))

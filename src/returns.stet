@@ -1,7 +1,8 @@
 // Sends older stock from hospitals that won't use it to those that will.
 import ./bank { Bank, Journey, Site, center }
 import ./policy { Policy, ReturnRoute }
-import ./stock { Day, Kind, Unit }
+import ./shelf { count_good_tail, good_on }
+import ./stock { Day, Kind }
 import ./timetable { Trip, is_on_a_trip }
 
 // Whether the policy has a rule that returns this unit today, to this hospital and in this time.
@@ -22,8 +23,6 @@ spec fn was_spare(journey: Journey, bank: Bank, policy: Policy) -> Bool {
     and good_on(bank.shelf(journey.from, journey.unit.kind), journey.due)
       >= max(shelf.target_on(bank.today).units, shelf.floor)
 }
-
-spec fn good_on(shelf: [Unit], day: Int) -> Int { shelf.count(unit => unit.expires >= day) }
 
 spec fn is_sound(journey: Journey, bank: Bank, policy: Policy, trips: Set<Trip>) -> Bool {
   journey.from != center
@@ -87,10 +86,4 @@ fn send_one(edit bank: Bank, site: Site, kind: Kind, route: ReturnRoute, level: 
   if shelf.size - at <= level or oldest.expires - bank.today > route.days_left { return none }
   proof count_good_tail(bank.shelf(site, kind), at, bank.today + route.shipping_days)
   bank.ship(site, kind, at, route.to, route.shipping_days)
-}
-
-proof fn count_good_tail(shelf: [Unit], first: Int, day: Int) {
-  require 0 <= first <= shelf.size
-  require every at, unit in shelf { (unit.expires >= day) == (at >= first) }
-  claim good_on(shelf, day) == shelf.size - first
 }

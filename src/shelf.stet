@@ -16,6 +16,8 @@ pub type Shelf {
 // The units, with the one that expires first at the front. A position is an index in this list.
 pub spec fn Shelf.units(self) -> [Unit] { joined(@blocks) }
 
+pub spec fn good_on(shelf: [Unit], day: Int) -> Int { shelf.count(unit => unit.expires >= day) }
+
 spec fn joined(blocks: [List<Unit>]) -> [Unit] { blocks.flat_map(block => block) }
 
 // Each block starts where the one before it ends. There's always a last one, and only it may be
@@ -54,7 +56,13 @@ pub fn Shelf.first_good_on(self, day: Day) -> Size {
   @starts[block] + @blocks[block].partition_point(unit => unit.expires < day)
 }
 
-pub fn Shelf.count_good_on(self, day: Day) -> Size { @size - @first_good_on(day) }
+pub fn Shelf.count_good_on(self, day: Day) -> Size {
+  claim result == good_on(@units(), day)
+
+  first = @first_good_on(day)
+  proof count_good_tail(@units(), first, day)
+  @size - first
+}
 
 // Among units that expire on the same day, the one that was added first stays in front.
 pub fn Shelf.add(edit self, added: Unit) {
@@ -125,4 +133,10 @@ proof fn around_block(blocks: [List<Unit>], starts: [Size], block: Int) {
   decreases block
 
   if block > 0 { around_block(blocks, starts, block - 1) }
+}
+
+pub proof fn count_good_tail(shelf: [Unit], first: Int, day: Int) {
+  require 0 <= first <= shelf.size
+  require every at, unit in shelf { (unit.expires >= day) == (at >= first) }
+  claim good_on(shelf, day) == shelf.size - first
 }

@@ -1,9 +1,11 @@
 // Brings shelves up to their floors without waiting for the schedule, from a neighbor or by air.
 import ./bank { Bank, Journey, Mode, Site }
+import ./day_rules { is_last_cover, is_last_for }
 import ./issuing { Rules }
 import ./network { Network }
 import ./policy { Policy, Source }
-import ./stock { Day, Kind }
+import ./shelf { good_on }
+import ./stock { Day, Kind, Unit }
 
 // What today's urgent units of one kind go by.
 data Supply { network: read Network, policy: read Policy, is_closed: [Bool], kind: Kind }
@@ -38,9 +40,54 @@ spec fn sources_of(policy: Policy, site: Site, kind: Kind) -> [Source] {
   }
 }
 
-spec fn Supply.lists(self, site: Site, requests: [Request]) -> Bool {
+spec fn floor_of(policy: Policy, site: Site, kind: Kind) -> Int {
+  if policy.sites.get(site) is some(plan) and plan.shelves.get(kind) is some(shelf) {
+    shelf.floor
+  } else {
+    0
+  }
+}
+
+// Whether a source passes the five tests in README.md.
+spec fn Supply.passes(self, bank: Bank, to: Site, source: Source) -> Bool {
+  from = source.from
+  due = bank.today + source.shipping_days
+  from != to
+    and (source.by_air or (@is_closed.get(from) == false and @is_closed.get(to) == false))
+    and good_on(bank.shelf(to, @kind), due) + @coming(bank.traveling, to, due)
+      < floor_of(@policy, to, @kind)
+    and good_on(bank.shelf(from, @kind), due) > max(source.keep, floor_of(@policy, from, @kind))
+    and bank.shelf(from, @kind).last() is some(freshest)
+    and not is_last_cover(bank, @network, @policy, from, freshest)
+}
+
+// How many of these journeys count toward a site's floor, for a unit that would be due on this day.
+spec fn Supply.coming(self, journeys: [Journey], to: Site, due: Int) -> Int {
+  journeys.count(
+    journey => journey.to == to
+      and journey.unit.kind == @kind
+      and journey.unit.expires >= due
+      and match journey.mode {
+        :flown => true
+        :rushed => @is_closed.get(to) == false
+        :ordinary => @is_closed.get(to) == false and journey.due <= due
+      }
+  )
+}
+
+// Whether these are a site's requests, with these journeys counted.
+spec fn Supply.lists(
+  self,
+  site: Site,
+  requests: [Request],
+  journeys: [Journey],
+  today: Day,
+) -> Bool {
   sources = sources_of(@policy, site, @kind)
-  requests.size == sources.size and every at, request in requests { request.source == sources[at] }
+  requests.size == sources.size and every at, request in requests {
+    request.source == sources[at]
+      and request.coming == @coming(journeys, site, today + request.source.shipping_days)
+  }
 }
 
 // Sends all of today's urgent units.
@@ -73,9 +120,13 @@ fn Supply.take_turns(self, edit bank: Bank, order: [Site]) -> List<Journey> {
   // may then lack one that would have lasted until a slow source's due day.
   var is_done = List.filled(order.size, false)
   while is_done.has(false) {
-    invariant every site, listed in requests { @lists(site, listed) }
+    invariant every site, listed in requests { @lists(site, listed, bank.traveling, bank.today) }
 
     for site in order {
+      invariant every other, listed in requests {
+        @lists(other, listed, bank.traveling, bank.today)
+      }
+
       if is_done[site] { continue }
       journey = @take_turn(edit bank, site, requests[site]) else {
         is_done[site] = true
@@ -93,14 +144,18 @@ fn Supply.take_turns(self, edit bank: Bank, order: [Site]) -> List<Journey> {
 
 // Returns each site's requests, in order of preference.
 fn Supply.open_requests(self, bank: Bank) -> List<List<Request>> {
-  claim every site, requests in result { @lists(site, requests) }
+  claim every site, requests in result { @lists(site, requests, bank.traveling, bank.today) }
 
   var requests = @policy.sites.map(plan => plan.shelves[@kind].sources.map(source => Request {
     source,
     coming: 0,
   }))
 
-  for journey in bank.traveling {
+  for at, journey in bank.traveling {
+    invariant every site, listed in requests {
+      @lists(site, listed, bank.traveling[..at], bank.today)
+    }
+
     @count_coming(edit requests[journey.to], journey, bank.today)
   }
 
@@ -110,7 +165,12 @@ fn Supply.open_requests(self, bank: Bank) -> List<List<Request>> {
 // `requests` are those of the site that the journey goes to.
 fn Supply.count_coming(self, edit requests: List<Request>, journey: Journey, today: Day) {
   claim requests.size == old requests.size
-  claim every at, request in requests { request.source == (old requests)[at].source }
+  claim every at, request in requests {
+    request.source == (old requests)[at].source
+      and request.coming
+        == (old requests)[at].coming
+          + @coming([journey], journey.to, today + request.source.shipping_days)
+  }
 
   if journey.unit.kind != @kind or (@is_closed[journey.to] and journey.mode is not :flown) {
     return
@@ -126,11 +186,21 @@ fn Supply.count_coming(self, edit requests: List<Request>, journey: Journey, tod
 
 // Sends a site the freshest unit at its first source that may send one.
 fn Supply.take_turn(self, edit bank: Bank, to: Site, requests: [Request]) -> Journey? {
-  proved require @lists(to, requests)
+  proved require @lists(to, requests, bank.traveling, bank.today)
   claim match result {
     some(journey) =>
       bank.has_shipped(old bank, [journey]) and is_by_rule(journey, @policy, bank.today, @is_closed)
     none => identical(bank, old bank)
+  }
+
+  // The unit is the freshest at the first source that passes, and is only refused if none does.
+  spec sources = sources_of(@policy, to, @kind)
+  claim match sources.find_where(source => @passes(old bank, to, source)) {
+    some(first) => result is some(journey)
+      and journey.to == to
+      and is_from(journey, sources[first], bank.today)
+      and (old bank).shelf(journey.from, @kind).last() == journey.unit
+    none => result is none
   }
 
   source = (try requests.first_where(request => @may_send(bank, to, request))).source
@@ -140,6 +210,10 @@ fn Supply.take_turn(self, edit bank: Bank, to: Site, requests: [Request]) -> Jou
 }
 
 fn Supply.may_send(self, bank: Bank, to: Site, request: Request) -> Bool {
+  proved require request.coming
+    == @coming(bank.traveling, to, bank.today + request.source.shipping_days)
+  claim result == @passes(bank, to, request.source)
+
   Source { from, shipping_days, by_air, keep } = request.source
   due = bank.today + shipping_days
   from != to
@@ -153,12 +227,65 @@ fn Supply.floor(self, site: Site) -> Size { @policy.sites[site].shelves[@kind].f
 
 // Whether lending its freshest unit would leave a site nothing for a type of patient that it sees.
 fn Supply.would_uncover(self, bank: Bank, site: Site) -> Bool {
+  claim if bank.shelf(site, @kind).last() is some(freshest) {
+    result == is_last_cover(bank, @network, @policy, site, freshest)
+  }
+
   // Any patient who may have the freshest unit on a shelf may also have an older one.
-  if bank.stocks[site].shelves[@kind].size > 1 { return false }
+  if bank.stocks[site].shelves[@kind].size > 1 {
+    proof older_unit_covers(bank, @policy, site, @kind)
+    return false
+  }
 
   rules = Rules { table: bank.table, releases: @policy.sites[site].releases, today: bank.today }
+  proof only_unit_covers(bank, @policy, site, @kind)
   @network.sites[site].demand.any(
     demand => demand.patients_per_day > 0.0
       and rules.relies_on(bank.stocks[site], demand.kind, @kind)
   )
+}
+
+proof fn older_unit_covers(bank: Bank, policy: Policy, site: Site, kind: Kind) {
+  spec units = bank.shelf(site, kind)
+
+  require units.size > 1
+
+  claim every wanted: Kind {
+    not is_last_for(bank, policy, site, wanted, units[units.size - 1])
+  }
+
+  spec last = units[units.size - 1]
+  prove units == [units[0]] + units[1..units.size - 1] + [last]
+  prove bank.copies_at(site, units[0]) > Int(units[0] == last)
+  prove units[0].kind == last.kind and units[0].expires <= last.expires
+}
+
+proof fn only_unit_covers(bank: Bank, policy: Policy, site: Site, kind: Kind) {
+  require site < bank.stocks.size and site < policy.sites.size
+
+  spec units = bank.shelf(site, kind)
+  spec stock = bank.stocks[site]
+  spec rules = Rules { table: bank.table, releases: policy.sites[site].releases, today: bank.today }
+  claim if units.size == 1 {
+    every wanted: Kind {
+      is_last_for(bank, policy, site, wanted, units[0]) == rules.has_only(stock, wanted, kind)
+    }
+  }
+
+  if units.size == 1 {
+    prove units[0].kind == kind
+    prove every other: Unit {
+      if other.kind == kind { stock.copies(other) == Int(other == units[0]) }
+    }
+
+    prove every wanted: Kind, other: Unit {
+      if stock.copies(other) > 0 and rules.allow(wanted, other) {
+        rules.has_for(stock, wanted, other.kind)
+      }
+    }
+
+    prove every other, shelf in stock.shelves {
+      if shelf.units().first() is some(oldest) { oldest.kind == other and stock.copies(oldest) > 0 }
+    }
+  }
 }
