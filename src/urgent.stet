@@ -1,10 +1,10 @@
 // Brings shelves up to their floors without waiting for the schedule, from a neighbor or by air.
 import ./bank { Bank, Journey, Mode, Site }
-import ./day_rules { is_last_cover, is_last_for }
+import ./day_rules { has_nothing_for, is_last_cover, is_last_for }
 import ./issuing { Rules }
 import ./network { Network }
 import ./policy { Policy, Source }
-import ./shelf { good_on }
+import ./shelf { freshest_is_good, good_on }
 import ./stock { Day, Kind, Unit }
 
 // What today's urgent units of one kind go by.
@@ -24,6 +24,24 @@ pub spec fn is_by_rule(journey: Journey, policy: Policy, today: Day, is_closed: 
     and any source in sources_of(policy, journey.to, journey.unit.kind) {
       is_from(journey, source, today)
     }
+}
+
+// Whether no shelf has lost a unit that it needed for its floor.
+spec fn keeps_floors(before: Bank, bank: Bank, policy: Policy) -> Bool {
+  every site: Site, kind: Kind {
+    bank.shelf(site, kind).size >= min(before.shelf(site, kind).size, floor_of(policy, site, kind))
+  }
+}
+
+// Whether each site can still serve every type of patient that it sees, and could serve before.
+spec fn keeps_cover(before: Bank, bank: Bank, network: Network, policy: Policy) -> Bool {
+  every site, facility in network.sites {
+    every demand in facility.demand {
+      if demand.patients_per_day > 0.0 and has_nothing_for(bank, policy, site, demand.kind) {
+        has_nothing_for(before, policy, site, demand.kind)
+      }
+    }
+  }
 }
 
 spec fn is_from(journey: Journey, source: Source, today: Day) -> Bool {
@@ -95,6 +113,10 @@ pub fn send(edit bank: Bank, network: Network, policy: Policy, is_closed: [Bool]
   claim bank.has_shipped(old bank, result)
   claim every journey in result { is_by_rule(journey, policy, bank.today, is_closed) }
 
+  // All of a day's loans together, of whatever types, leave no lender exposed.
+  claim keeps_floors(old bank, bank, policy)
+  claim keeps_cover(old bank, bank, network, policy)
+
   if not policy.has_urgent_rules { return [] }
 
   farthest_first = List
@@ -113,6 +135,8 @@ pub fn send(edit bank: Bank, network: Network, policy: Policy, is_closed: [Bool]
 fn Supply.take_turns(self, edit bank: Bank, order: [Site]) -> List<Journey> {
   claim bank.has_shipped(old bank, result)
   claim every journey in result { is_by_rule(journey, @policy, bank.today, @is_closed) }
+  claim keeps_floors(old bank, bank, @policy)
+  claim keeps_cover(old bank, bank, @network, @policy)
 
   var requests = @open_requests(bank), journeys = List<Journey>()
 
@@ -203,8 +227,27 @@ fn Supply.take_turn(self, edit bank: Bank, to: Site, requests: [Request]) -> Jou
     none => result is none
   }
 
+  claim keeps_floors(old bank, bank, @policy)
+  claim keeps_cover(old bank, bank, @network, @policy)
+
   source = (try requests.first_where(request => @may_send(bank, to, request))).source
+  @send_freshest(edit bank, to, source)
+}
+
+fn Supply.send_freshest(self, edit bank: Bank, to: Site, source: Source) -> Journey {
+  proved require @passes(bank, to, source)
+  claim bank.has_shipped(old bank, [result])
+  claim result.to == to and is_from(result, source, bank.today)
+  claim (old bank).shelf(source.from, @kind).last() == result.unit
+  claim result.unit.kind == @kind and result.due <= result.unit.expires
+
+  // The five tests are enough to protect the lender.
+  claim bank.shelf(source.from, @kind).size >= source.keep
+  claim keeps_floors(old bank, bank, @policy)
+  claim keeps_cover(old bank, bank, @network, @policy)
+
   freshest = bank.stocks[source.from].shelves[@kind].size - 1
+  proof freshest_is_good(bank.stocks[source.from].shelves[@kind], bank.today + source.shipping_days)
   mode = if source.by_air { Mode.flown } else { Mode.rushed }
   bank.ship(source.from, @kind, freshest, to, source.shipping_days, mode)
 }
