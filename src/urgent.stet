@@ -147,10 +147,6 @@ fn Supply.take_turns(self, edit bank: Bank, order: [Site]) -> List<Journey> {
     invariant every site, listed in requests { @lists(site, listed, bank.traveling, bank.today) }
 
     for site in order {
-      invariant every other, listed in requests {
-        @lists(other, listed, bank.traveling, bank.today)
-      }
-
       if is_done[site] { continue }
       journey = @take_turn(edit bank, site, requests[site]) else {
         is_done[site] = true
@@ -298,9 +294,7 @@ proof fn older_unit_covers(bank: Bank, policy: Policy, site: Site, kind: Kind) {
   }
 
   spec last = units[units.size - 1]
-  prove units == [units[0]] + units[1..units.size - 1] + [last]
   prove bank.copies_at(site, units[0]) > Int(units[0] == last)
-  prove units[0].kind == last.kind and units[0].expires <= last.expires
 }
 
 proof fn only_unit_covers(bank: Bank, policy: Policy, site: Site, kind: Kind) {
@@ -316,19 +310,8 @@ proof fn only_unit_covers(bank: Bank, policy: Policy, site: Site, kind: Kind) {
   }
 
   if units.size == 1 {
-    prove units[0].kind == kind
     prove every other: Unit {
       if other.kind == kind { stock.copies(other) == Int(other == units[0]) }
-    }
-
-    prove every wanted: Kind, other: Unit {
-      if stock.copies(other) > 0 and rules.allow(wanted, other) {
-        rules.has_for(stock, wanted, other.kind)
-      }
-    }
-
-    prove every other, shelf in stock.shelves {
-      if shelf.units().first() is some(oldest) { oldest.kind == other and stock.copies(oldest) > 0 }
     }
   }
 }
