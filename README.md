@@ -48,7 +48,7 @@ The example's numbers are invented, and its substitution table isn't clinical ad
 | `out/bloodplan trace examples/manitoba.json --policy rotate --seed 2` | Every event of one run, with its warm-up, as CSV |
 | `out/bloodplan trace examples/manitoba.json --policy rotate --unit 44797` | One unit's history, here by way of Gillam and back to Winnipeg |
 
-It exits with 2 for a mistake in the command or the scenario, and with 3 if its output couldn't be written. The example takes about a second. A national network, with 300 hospitals and 800,000 units a year, takes about 2 seconds of one core for each run.
+It exits with 2 for a mistake in the command or the scenario, and with 3 if its output couldn't be written. The example takes about a second. A national network, with 300 hospitals and 800,000 units a year, takes about 2 seconds of one core for each run, or 3 with a floor and six urgent sources for every shelf. The time grows with the number of sources, to about 20 seconds if every hospital lists all the others.
 
 ## Writing a scenario
 
@@ -157,20 +157,25 @@ Proved of a whole day, for any network, policy, donations, patients and closures
 - A new unit expires when its product's shelf life is up.
 - For each hospital and type of patient, the units issued and the units counted short add up to those that were needed.
 - A patient's unit is allowed by the table and by their own hospital's reserves, and no better one is left there as the day ends. If they go short, no unit that's allowed is left there.
-- No unit leaves on a day when the road at either end is closed, or if it would expire before it's due. It's due when its route's shipping time is up.
-- No unit arrives before it's due, or while the road at the far end is closed. Nothing else keeps a unit that's due from arriving.
+- No unit leaves if it would expire before it's due. It's due when its route's shipping time is up.
+- An urgent unit comes from a source that the policy lists for its shelf, and is flown exactly if that source is by air.
+- Unless it's flown, no unit leaves on a day when the road at either end is closed, or arrives while the road at the far end is.
+- No unit arrives before it's due. Only that closed road keeps one that's due from arriving, and nothing holds up a flight.
 
 Proved of one step of the day:
-- A unit is only returned as a rule of the policy says. Its shelf keeps that day's level, in units that will outlast the trip (`send_back`). Finding which level is in season is only tested.
+- A unit is only returned as a rule of the policy says. Its shelf keeps that day's level and its floor, in units that will outlast the trip (`send_back`). Finding which level is in season is only tested.
+- On its turn, a hospital gets the freshest unit at its first source that passes the five tests, and gets nothing only if none does (`take_turn` in src/urgent.stet). So nothing is sent to a shelf that has its floor, counting what's really on its way at that moment.
+- A loan leaves its lender the `keep` of the source that it's made under (`send_freshest`). All of a day's loans together take no shelf below its floor, and leave each hospital an allowed unit for every type of patient that it sees and could serve before (`urgent.send`).
 - A hospital is counted as uncovered, once, exactly if it has no allowed unit for some type whose rate there is above 0 (`check_cover`). That this is judged between the deliveries and the patients is only tested.
 
 Only tested:
-- Reading the file, which includes turning your names into that table and working out levels, reserves and shipping times.
+- Reading the file, which includes turning your names into that table and working out levels, reserves, floors, sources and shipping times.
 - The random draws, and that a run plays each of its days with them, the same for every policy. That includes collecting as many units as were drawn.
 - The order of the day's steps and of its patients, and how ties are broken.
 - That shipments and returns are made when they should be: the schedule, how the center chooses and shares out units, and that every spare unit that's old enough goes back.
+- The order of the turns for urgent units, and that they're taken each day until a whole round sends nothing.
 - Adding up the events, the tables and the CSV.
 
-The tests generate networks of up to four hospitals, in which each shelf has its own demand, seasonal levels, reserve and return rule. They check every event of 30 days against the rules (src/audit.tests), and against a plain model (src/model.tests). A script works out one run's CSV and tables again from the example's trace. Another checks that a run isn't much slower with a year's stock on the shelves than with five days'.
+The tests generate networks of up to four hospitals, in which each shelf has its own demand, seasonal levels, reserve, return rule and urgent rule. They check every event of 30 days against the rules (src/audit.tests), and against a plain model (src/model.tests). A script works out one run's CSV and tables again from each example's trace, and checks that both examples print what's shown here. Another checks that a run isn't much slower with a year's stock on the shelves than with five days'.
 
 The proofs don't rule out a panic. Indexes and arithmetic that aren't proved safe are checked as the program runs.
