@@ -1,7 +1,7 @@
 # Notes
 
 ## Open questions
-- **If rules give one lender different `keep`s, which one binds?** We assume that each loan goes by the `keep` of the source that it's made under. So if Gillam lists Thompson with a `keep` of 4, and Lynn Lake lists it with none, Lynn Lake can take Thompson below 4. A lender's own floor binds every loan.
+- **May a hospital lend a held unit, if the rest of that shelf would then all be held?** Say that Thompson has 3 units of O- with a `last_units` of 2, and nothing else for its O+ patients. Lending one would leave them nothing, so we assume that rule 8 refuses the loan. With only 2 units it already has nothing for them, and so it may lend.
 
 ## Rules that must always hold
 1. No patient is given an expired unit.
@@ -11,8 +11,9 @@
 5. No patient goes short while the hospital holds a unit that the table and the policy allow them.
 6. Only a flight that the policy lists passes a closed road. Nothing else leaves on a day when the road at either end is closed, or arrives on a day when the road at the far end is. Nothing arrives before its shipping time is up.
 7. Comparisons are fair: a seed gives every policy the same donations, patients and closures, every time.
-8. Lending never takes a hospital's shelf below its floor or `keep`, and never takes its last allowed unit for a type of patient that it sees.
+8. Lending never takes a hospital's shelf below its floor or `keep`, and never leaves it without an allowed unit for a type of patient that it sees and could serve before.
 9. No urgent unit is sent if it would expire before it's due, or to a shelf that already has its floor in units that will be good on that day. That counts the units on the shelf, urgent ones on their way whenever they're due, and others that are due by then, but nothing that's coming by road while the hospital's road is closed.
+10. A held unit is never given to a patient of another type. A reserve holds its shelf's freshest `last_units`, or the whole shelf if it has no such field, but never a unit with `until_days_left` or fewer. That goes by what's on the shelf as each unit is issued.
 
 ## Other rules that a user would notice
 - A shelf life of N days means that a unit is good on the day it's collected and for N days more, and is discarded the next morning. It can be shipped on the day it's collected, since testing time isn't modeled.
@@ -20,7 +21,8 @@
 - A patient gets what there is. The rest is a shortage, and isn't carried over to the next day.
 - Between substitutes that expire on the same day, the one that `accepts` lists first is used.
 - Between units on a shelf that expire on the same day, the one that came first counts as the older.
-- A reserved type isn't a last resort: a patient of another type goes short while it's on the shelf.
+- A held unit isn't a last resort: a patient of another type goes short while it's on the shelf.
+- A later reserve rule replaces both `last_units` and `until_days_left`, even if it gives only one of them.
 - "Earliest expiry first" binds issuing, and not shipping.
 - The center never sends a unit that would expire before it's due, and never fills an order with another type.
 - Units that are on their way count toward a level, if they're due no later than today's shipment would be.
@@ -31,6 +33,7 @@
 - A stopped trip is made up by itself, with whatever is due to go on that later day. So a late return doesn't bring an extra shipment from the center.
 - A return rule that names no `hospitals` skips the hospital that it sends to.
 - A floor doesn't raise a level, so a shelf with a floor and no `stock` rule gets nothing by the center's ordinary shipments.
+- If rules give one lender different `keep`s, each loan goes by that of the source that it's made under. So one borrower can take the lender below another's `keep`. The lender's own floor binds every loan.
 - An urgent rule is checked even if a later one replaces it, and so are its sources if its floor is 0. A hospital whose only source is itself is accepted: it borrows nothing, but keeps its floor when it lends or returns.
 - A rule with a floor of 0 is enough to add the urgent rows and columns to the reports. An empty `urgent` list isn't.
 - A closure that begins in its season runs its full length, even past the season's end.
