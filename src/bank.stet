@@ -1,6 +1,6 @@
 // The state of every unit. Only this module can move one, so its claims hold whatever a policy
 // does.
-import ./issuing { Compatibility, Release, Rules, comes_before }
+import ./issuing { Compatibility, Reserve, Rules, comes_before }
 import ./stock { Day, Kind, Stock, Unit, copies_in }
 
 // The center or a hospital, by its position in the scenario's list.
@@ -122,7 +122,7 @@ pub fn Bank.collect(edit self, kind: Kind, shelf_life_days: Size) -> Unit {
 }
 
 // Gives a patient one unit from this site's stock, or returns none if that's a shortage.
-pub fn Bank.issue(edit self, site: Site, wanted: Kind, releases: [Release]) -> Unit? {
+pub fn Bank.issue(edit self, site: Site, wanted: Kind, reserves: [Reserve]) -> Unit? {
   require site < @stocks.size
   claim match result {
     some(given) => (old @stocks)[site].copies(given) > 0
@@ -136,26 +136,31 @@ pub fn Bank.issue(edit self, site: Site, wanted: Kind, releases: [Release]) -> U
   }
 
   claim if result is some(given) {
-    Rules { table: @table, releases, today: @today }.allow(wanted, given)
+    Rules { table: @table, reserves, today: @today }.allow(
+      wanted,
+      given,
+      (old @stocks)[site].as_fresh_as(given),
+    )
   }
 
   // The patient only goes short if nothing is allowed, and nothing that's allowed was better.
   claim every unit: Unit {
-    rules = Rules { table: @table, releases, today: @today }
-    if (old @stocks)[site].copies(unit) > 0 and rules.allow(wanted, unit) {
+    rules = Rules { table: @table, reserves, today: @today }
+    stock = (old @stocks)[site]
+    if stock.copies(unit) > 0 and rules.allow(wanted, unit, stock.as_fresh_as(unit)) {
       result is some(given) and not comes_before(unit, given, wanted)
     }
   }
 
-  chosen = try @choose(site, wanted, releases)
+  chosen = try @choose(site, wanted, reserves)
   unit = @stocks[site].remove(chosen.kind, 0)
   @issued.push(Issue { unit, wanted, day: @today })
   unit
 }
 
 // Returns the unit that `issue` would give.
-pub fn Bank.choose(self, site: Site, wanted: Kind, releases: [Release]) -> Unit? {
-  Rules { table: @table, releases, today: @today }.choose(@stocks[site], wanted)
+pub fn Bank.choose(self, site: Site, wanted: Kind, reserves: [Reserve]) -> Unit? {
+  Rules { table: @table, reserves, today: @today }.choose(@stocks[site], wanted)
 }
 
 // Starts the next day, and returns the units that expired overnight.

@@ -5,6 +5,7 @@ import ./issuing { Rules, comes_before }
 import ./network { Network }
 import ./policy { Policy }
 import ./returns
+import ./shelf { good_on }
 import ./simulation { Event }
 import ./stock { Day, Kind, Unit }
 import ./urgent
@@ -54,10 +55,26 @@ spec fn need(patient: Patient, site: Site, kind: Kind) -> Int {
   if patient.site == site and patient.kind == kind { patient.units } else { 0 }
 }
 
-// Whether the table, and this hospital's own reserves, let a patient there have this unit today.
-spec fn is_allowed(bank: Bank, policy: Policy, site: Site, wanted: Kind, unit: Unit) -> Bool {
+// Whether the table, and this hospital's own reserves, let a patient there have this unit today,
+// when `as_fresh` others on its shelf are at least as fresh.
+spec fn would_allow(
+  bank: Bank,
+  policy: Policy,
+  site: Site,
+  wanted: Kind,
+  unit: Unit,
+  as_fresh: Int,
+) -> Bool {
   policy.sites.get(site) is some(plan)
-    and Rules { table: bank.table, releases: plan.releases, today: bank.today }.allow(wanted, unit)
+    and Rules { table: bank.table, reserves: plan.reserves, today: bank.today }.allow(
+      wanted, unit, as_fresh,
+    )
+}
+
+// The same, for a unit that's on its shelf now.
+spec fn is_allowed(bank: Bank, policy: Policy, site: Site, wanted: Kind, unit: Unit) -> Bool {
+  as_fresh = good_on(bank.shelf(site, unit.kind), unit.expires) - 1
+  would_allow(bank, policy, site, wanted, unit, as_fresh)
 }
 
 pub spec fn has_nothing_for(bank: Bank, policy: Policy, site: Site, wanted: Kind) -> Bool {
@@ -92,7 +109,14 @@ pub spec fn is_last_for(bank: Bank, policy: Policy, site: Site, wanted: Kind, un
 pub spec fn treats_by_rule(event: Event, bank: Bank, policy: Policy) -> Bool {
   match event {
     :issued(site, wanted, given) => given.expires >= bank.today
-      and is_allowed(bank, policy, site, wanted, given)
+      and would_allow(
+        bank,
+        policy,
+        site,
+        wanted,
+        given,
+        good_on(bank.shelf(site, given.kind), given.expires),
+      )
       and every left: Unit {
         if bank.copies_at(site, left) > 0 and is_allowed(bank, policy, site, wanted, left) {
           not comes_before(left, given, wanted)

@@ -5,28 +5,32 @@ import ./stock { Day, Kind, Stock, Unit }
 // can be given. Nothing is inferred: if A takes B and B takes C, then A still doesn't take C.
 pub data Compatibility { substitutes: List<List<Kind>> }
 
-// When a policy lets a hospital use one kind as a substitute. It can only narrow the table.
-pub type Release = freely | near_expiry(days_left: Size) | reserved
+// The units on a shelf that are held for patients of their own type. It can only narrow the table.
+pub data Reserve {
+  last_units: Size? = none,       // It holds this many, the freshest, or else the whole shelf.
+  until_days_left: Size? = none,  // It never holds a unit with this many days left, or fewer.
+}
+
+pub const no_reserve = Reserve { last_units: 0 }
 
 pub spec fn Compatibility.accepts(self, wanted: Kind, given: Kind) -> Bool {
   given == wanted or (wanted < @substitutes.size and @substitutes[wanted].has(given))
 }
 
-spec fn is_released(releases: [Release], unit: Unit, today: Day) -> Bool {
-  unit.kind < releases.size and match releases[unit.kind] {
-    :freely => true
-    :near_expiry(days_left) => unit.expires <= today + days_left
-    :reserved => false
-  }
+spec fn is_released(reserves: [Reserve], unit: Unit, as_fresh: Int, today: Day) -> Bool {
+  reserves.get(unit.kind) is some(reserve)
+    and ((reserve.last_units is some(held) and as_fresh >= held)
+      or (reserve.until_days_left is some(days_left) and unit.expires <= today + days_left))
 }
 
-// What a hospital goes by on one day. `releases` has an entry for each kind.
-pub data Rules { table: read Compatibility, releases: [Release], today: Day }
+// What a hospital goes by on one day. `reserves` has an entry for each kind.
+pub data Rules { table: read Compatibility, reserves: [Reserve], today: Day }
 
-// Whether both the table and the policy let this patient have this unit.
-pub spec fn Rules.allow(self, wanted: Kind, unit: Unit) -> Bool {
+// Whether both the table and the policy let this patient have this unit, when `as_fresh` others on
+// its shelf are at least as fresh.
+pub spec fn Rules.allow(self, wanted: Kind, unit: Unit, as_fresh: Int) -> Bool {
   unit.kind == wanted
-    or (@table.accepts(wanted, unit.kind) and is_released(@releases, unit, @today))
+    or (@table.accepts(wanted, unit.kind) and is_released(@reserves, unit, as_fresh, @today))
 }
 
 // Exact matches come before substitutes, and then the earliest expiry comes first.
@@ -40,12 +44,12 @@ pub fn Rules.choose(self, stock: Stock, wanted: Kind) -> Unit? {
   claim if result is some(chosen) {
     stock.copies(chosen) > 0
       and stock.shelves[chosen.kind].units().first() == chosen
-      and @allow(wanted, chosen)
+      and @allow(wanted, chosen, stock.as_fresh_as(chosen))
   }
 
   // Nothing is chosen only if nothing is allowed, and nothing that's allowed is better.
   claim every unit: Unit {
-    if stock.copies(unit) > 0 and @allow(wanted, unit) {
+    if stock.copies(unit) > 0 and @allow(wanted, unit, stock.as_fresh_as(unit)) {
       result is some(chosen) and not comes_before(unit, chosen, wanted)
     }
   }
@@ -55,7 +59,7 @@ pub fn Rules.choose(self, stock: Stock, wanted: Kind) -> Unit? {
   var best: Unit? = none
   for kind in @table.substitutes[wanted] {
     oldest = stock.shelves[kind].get(0) else continue
-    if not @releases[kind].covers(oldest.expires - @today) { continue }
+    if @reserves[kind].holds_oldest(stock.shelves[kind].size, oldest.expires - @today) { continue }
     if best is some(earlier) and earlier.expires <= oldest.expires { continue }
     best = oldest
   }
@@ -67,7 +71,7 @@ pub fn Rules.choose(self, stock: Stock, wanted: Kind) -> Unit? {
 pub spec fn Rules.has_for(self, stock: Stock, wanted: Kind, kind: Kind) -> Bool {
   kind < stock.shelves.size
     and stock.shelves[kind].units().first() is some(oldest)
-    and @allow(wanted, oldest)
+    and @allow(wanted, oldest, stock.shelves[kind].size - 1)
 }
 
 pub spec fn Rules.has_only(self, stock: Stock, wanted: Kind, kind: Kind) -> Bool {
@@ -81,15 +85,14 @@ pub fn Rules.relies_on(self, stock: Stock, wanted: Kind, kind: Kind) -> Bool {
 
   usable = ([wanted] + @table.substitutes[wanted]).filter(
     other => stock.shelves[other].get(0) is some(oldest)
-      and (other == wanted or @releases[other].covers(oldest.expires - @today))
+      and (other == wanted
+        or not @reserves[other].holds_oldest(stock.shelves[other].size, oldest.expires - @today))
   )
   usable.has(kind) and usable.all(other => other == kind)
 }
 
-fn Release.covers(self, days_left: Int) -> Bool {
-  match self {
-    :freely => true
-    :near_expiry(limit) => days_left <= limit
-    :reserved => false
-  }
+// Whether the oldest unit on a shelf of this size is held. If it is, so are all the others.
+fn Reserve.holds_oldest(self, shelf_size: Int, days_left: Int) -> Bool {
+  if @last_units is some(held) and shelf_size > held { return false }
+  if @until_days_left is some(limit) { days_left > limit } else { true }
 }

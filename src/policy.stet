@@ -4,7 +4,7 @@ import json { Json }
 import time
 import ./bank { Site, center }
 import ./input { Count, Invalid, Name, rounding_error }
-import ./issuing { Release }
+import ./issuing { Reserve, no_reserve }
 import ./network { Network }
 import ./season { Season, all_year }
 import ./stock { Day, Kind }
@@ -86,7 +86,7 @@ pub data ShelfPlan {
 
 pub data SitePlan {
   shelves: List<ShelfPlan>,  // For each kind.
-  releases: List<Release>,   // For each kind.
+  reserves: List<Reserve>,   // For each kind.
   weekdays: List<Weekday>,   // When shipments set out for the site, and returns leave it.
 }
 
@@ -95,7 +95,7 @@ pub data Policy { name: Text, sites: List<SitePlan>, has_urgent_rules: Bool }
 pub fn Policy.new(entry: PolicyEntry, network: Network) -> Policy {
   blank = SitePlan {
     shelves: List.filled(network.kinds.size, ShelfPlan {}),
-    releases: List.filled(network.kinds.size, Release.freely),
+    reserves: List.filled(network.kinds.size, no_reserve),
     weekdays: copy Weekday.all,
   }
 
@@ -166,10 +166,7 @@ fn Policy.add_stock_rule(edit self, place: Str, rule: StockRule, network: Networ
 
 fn Policy.add_reserve_rule(edit self, place: Str, rule: ReserveRule, network: Network) {
   for (site, kind) in rule.scope.value.shelves(place, network) {
-    @sites[site].releases[kind] = match rule.until_days_left {
-      some(days_left) => :near_expiry(days_left)
-      none => :reserved
-    }
+    @sites[site].reserves[kind] = Reserve { until_days_left: rule.until_days_left }
   }
 }
 

@@ -55,8 +55,9 @@ test "a reserve rule narrows substitution where it applies" {
   sites = sample(
     `"stock": [], "reserve": [{"types": ["O-"]}, {"hospitals": ["City"], "product": "red", "until_days_left": 2}]`
   ).policies[0].sites
-  expect sites[city].releases == [:near_expiry(2), :near_expiry(2), :freely]
-  expect sites[north].releases == [:reserved, :freely, :freely]
+  until_two = Reserve { until_days_left: 2 }
+  expect sites[city].reserves == [until_two, until_two, no_reserve]
+  expect sites[north].reserves == [Reserve {}, no_reserve, no_reserve]
   expect mistake(`"stock": [], "reserve": [{"types": ["B"]}]`)
     == `policy "trial", reserve[0]: there's no type "B"`
 }

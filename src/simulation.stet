@@ -167,9 +167,9 @@ fn Simulation.check_cover(self) -> List<Event> {
         == Int(done < site and day_rules.is_uncovered(@bank, @network, @policy, done))
     }
 
-    releases = @policy.sites[site].releases
+    reserves = @policy.sites[site].reserves
     is_uncovered = facility.demand.any(
-      demand => demand.patients_per_day > 0.0 and @bank.choose(site, demand.kind, releases) is none
+      demand => demand.patients_per_day > 0.0 and @bank.choose(site, demand.kind, reserves) is none
     )
     if is_uncovered { events.push(:uncovered(site)) }
   }
@@ -247,7 +247,7 @@ fn Simulation.issue(edit self, patient: Patient, edit events: List<Event>) -> Si
       if is_step(old events, start, old @bank) { is_step(events, start, @bank) }
     }
 
-    unit = @bank.issue(patient.site, patient.kind, @policy.sites[patient.site].releases)
+    unit = @bank.issue(patient.site, patient.kind, @policy.sites[patient.site].reserves)
       else return given
     events.push(:issued(patient.site, patient.kind, unit))
   }

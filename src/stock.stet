@@ -1,5 +1,5 @@
 // The units that one site holds, in order of expiry.
-import ./shelf { Shelf }
+import ./shelf { Shelf, good_on }
 
 // A day's number, counted as `time.Date.day_number` counts it.
 pub type Day = Int
@@ -21,6 +21,11 @@ pub type Stock { pub readonly shelves: List<Shelf> }
 
 pub spec fn Stock.copies(self, unit: Unit) -> Int {
   if unit.kind < @shelves.size { copies_in(@shelves[unit.kind].units(), unit) } else { 0 }
+}
+
+// How many others on a stocked unit's shelf are at least as fresh as it is.
+pub spec fn Stock.as_fresh_as(self, unit: Unit) -> Int {
+  if unit.kind < @shelves.size { good_on(@shelves[unit.kind].units(), unit.expires) - 1 } else { 0 }
 }
 
 pub fn Stock.new(kind_count: Size) -> Stock {

@@ -276,7 +276,7 @@ fn Supply.would_uncover(self, bank: Bank, site: Site) -> Bool {
     return false
   }
 
-  rules = Rules { table: bank.table, releases: @policy.sites[site].releases, today: bank.today }
+  rules = Rules { table: bank.table, reserves: @policy.sites[site].reserves, today: bank.today }
   proof only_unit_covers(bank, @policy, site, @kind)
   @network.sites[site].demand.any(
     demand => demand.patients_per_day > 0.0
@@ -302,7 +302,7 @@ proof fn only_unit_covers(bank: Bank, policy: Policy, site: Site, kind: Kind) {
 
   spec units = bank.shelf(site, kind)
   spec stock = bank.stocks[site]
-  spec rules = Rules { table: bank.table, releases: policy.sites[site].releases, today: bank.today }
+  spec rules = Rules { table: bank.table, reserves: policy.sites[site].reserves, today: bank.today }
   claim if units.size == 1 {
     every wanted: Kind {
       is_last_for(bank, policy, site, wanted, units[0]) == rules.has_only(stock, wanted, kind)
