@@ -73,8 +73,12 @@ spec fn would_allow(
 
 // The same, for a unit that's on its shelf now.
 spec fn is_allowed(bank: Bank, policy: Policy, site: Site, wanted: Kind, unit: Unit) -> Bool {
-  as_fresh = good_on(bank.shelf(site, unit.kind), unit.expires) - 1
-  would_allow(bank, policy, site, wanted, unit, as_fresh)
+  would_allow(bank, policy, site, wanted, unit, count_as_fresh(bank, site, unit) - 1)
+}
+
+// How many units of this one's kind a site has that are at least as fresh, with it if it's there.
+spec fn count_as_fresh(bank: Bank, site: Site, unit: Unit) -> Int {
+  good_on(bank.shelf(site, unit.kind), unit.expires)
 }
 
 pub spec fn has_nothing_for(bank: Bank, policy: Policy, site: Site, wanted: Kind) -> Bool {
@@ -83,7 +87,8 @@ pub spec fn has_nothing_for(bank: Bank, policy: Policy, site: Site, wanted: Kind
   }
 }
 
-// Whether a hospital has no other unit than this one for some type of patient that may come there.
+// Whether losing this unit would leave a hospital nothing for some type of patient that may come
+// there, and that it can serve now.
 pub spec fn is_last_cover(
   bank: Bank,
   network: Network,
@@ -96,10 +101,19 @@ pub spec fn is_last_cover(
   }
 }
 
+// Losing a unit that's held can matter too, since an older one is then held in its place.
 pub spec fn is_last_for(bank: Bank, policy: Policy, site: Site, wanted: Kind, unit: Unit) -> Bool {
-  is_allowed(bank, policy, site, wanted, unit) and every other: Unit {
+  not has_nothing_for(bank, policy, site, wanted) and every other: Unit {
+    lost = Int(unit.kind == other.kind and unit.expires >= other.expires)
     if bank.copies_at(site, other) > Int(other == unit) {
-      not is_allowed(bank, policy, site, wanted, other)
+      not would_allow(
+        bank,
+        policy,
+        site,
+        wanted,
+        other,
+        count_as_fresh(bank, site, other) - 1 - lost,
+      )
     }
   }
 }
@@ -109,14 +123,7 @@ pub spec fn is_last_for(bank: Bank, policy: Policy, site: Site, wanted: Kind, un
 pub spec fn treats_by_rule(event: Event, bank: Bank, policy: Policy) -> Bool {
   match event {
     :issued(site, wanted, given) => given.expires >= bank.today
-      and would_allow(
-        bank,
-        policy,
-        site,
-        wanted,
-        given,
-        good_on(bank.shelf(site, given.kind), given.expires),
-      )
+      and would_allow(bank, policy, site, wanted, given, count_as_fresh(bank, site, given))
       and every left: Unit {
         if bank.copies_at(site, left) > 0 and is_allowed(bank, policy, site, wanted, left) {
           not comes_before(left, given, wanted)

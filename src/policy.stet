@@ -34,8 +34,13 @@ pub data StockRule is Json {
 
 pub type Send = oldest | freshest
 
-// Keeps units for patients of their own type, either always or until they're near their expiry.
-pub data ReserveRule is Json { scope: format.Flat<Scope>, until_days_left: Count? = none }
+// Keeps a shelf, or its last units, for patients of their own type, either always or until they're
+// near their expiry.
+pub data ReserveRule is Json {
+  scope: format.Flat<Scope>,
+  last_units: Count? = none,
+  until_days_left: Count? = none,
+}
 
 pub data ReturnRule is Json {
   scope: format.Flat<Scope>,
@@ -166,7 +171,10 @@ fn Policy.add_stock_rule(edit self, place: Str, rule: StockRule, network: Networ
 
 fn Policy.add_reserve_rule(edit self, place: Str, rule: ReserveRule, network: Network) {
   for (site, kind) in rule.scope.value.shelves(place, network) {
-    @sites[site].reserves[kind] = Reserve { until_days_left: rule.until_days_left }
+    @sites[site].reserves[kind] = Reserve {
+      last_units: rule.last_units,
+      until_days_left: rule.until_days_left,
+    }
   }
 }
 

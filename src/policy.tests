@@ -62,6 +62,27 @@ test "a reserve rule narrows substitution where it applies" {
     == `policy "trial", reserve[0]: there's no type "B"`
 }
 
+test "the last reserve rule replaces both of an earlier one's limits" {
+  rules = `
+    "stock": [],
+    "reserve": [
+      {"last_units": 2, "until_days_left": 3},
+      {"hospitals": ["Town"], "last_units": 0},
+      {"hospitals": ["North"]}
+    ]
+    `
+  sites = sample(rules).policies[0].sites
+  expect [city, town, north].map(site => sites[site].reserves[o_neg])
+    == [Reserve { last_units: 2, until_days_left: 3 }, no_reserve, Reserve {}]
+}
+
+test "last_units is a whole number with the usual limits" {
+  rules = `"stock": [], "reserve": [{"last_units": COUNT}]`
+  expect mistake(rules.replace("COUNT", "1000000")) == "accepted"
+  expect mistake(rules.replace("COUNT", each("-1", "1000001", "1.5", `"2"`, "true", "[2]")))
+    .starts_with("policies[0].reserve[0].last_units: ")
+}
+
 test "a return takes as long as going by way of the center, unless its rule says otherwise" {
   sites = sample(
     `"stock": [], "returns": [{"to": "Town", "days_left": 5}, {"hospitals": ["City"], "to": "North", "days_left": 6, "shipping_days": 1}]`

@@ -96,6 +96,30 @@ test "a reserved unit becomes a substitute when it's near its expiry" {
     == ["sent 0, got 0, uncovered, short 1", "issued 0"]
 }
 
+const city_holds_two =
+  `"stock": [{"hospitals": ["City"], "units": 4}], "reserve": [{"last_units": 2}]`
+
+test "a patient gets substitutes until only the last units are left, which don't count as cover" {
+  patients: List<Patient> = [Patient { site: city, kind: o_pos, units: 3 }]
+  expect diary(city_holds_two, city, [day([4, 0, 0], patients), day()]) == [
+    "sent 0, sent 1, sent 2, sent 3, got 0, got 1, got 2, got 3, issued 0, issued 1, short 1",
+    "uncovered",
+  ]
+}
+
+test "the last units are counted after the day's exact matches" {
+  patients = [o_pos, o_neg].map(kind => Patient { site: city, kind, units: 2 })
+  expect diary(city_holds_two, city, [day([4, 0, 0]), day(patients: patients)])[1]
+    == "issued 0, issued 1, short 2"
+}
+
+test "units on their way don't free those on the shelf" {
+  patients: List<Patient> = [Patient { site: town, kind: o_pos, units: 1 }]
+  days = [day([2, 0, 0]), day([2, 0, 0], patients), day(patients: patients)]
+  expect diary(city_holds_two.replace("City", "Town"), town, days)[1..]
+    == ["got 0, got 1, sent 2, sent 3, short 1", "got 2, got 3, issued 0"]
+}
+
 test "each hospital goes by its own reserves" {
   rules =
     `"stock": [{"hospitals": ["City", "Town"], "units": 1}], "reserve": [{"hospitals": ["HERE"]}]`

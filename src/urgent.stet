@@ -270,48 +270,15 @@ fn Supply.would_uncover(self, bank: Bank, site: Site) -> Bool {
     result == is_last_cover(bank, @network, @policy, site, freshest)
   }
 
-  // Any patient who may have the freshest unit on a shelf may also have an older one.
-  if bank.stocks[site].shelves[@kind].size > 1 {
-    proof older_unit_covers(bank, @policy, site, @kind)
-    return false
-  }
+  // Any patient who may have a unit on a shelf may have the oldest. So a loan only matters if it
+  // takes that unit, or makes it one of the last that the reserve holds.
+  reserves = @policy.sites[site].reserves
+  left = bank.stocks[site].shelves[@kind].size - 1
+  if left > 0 and reserves[@kind].last_units != left { return false }
 
-  rules = Rules { table: bank.table, reserves: @policy.sites[site].reserves, today: bank.today }
-  proof only_unit_covers(bank, @policy, site, @kind)
+  rules = Rules { table: bank.table, reserves, today: bank.today }
   @network.sites[site].demand.any(
     demand => demand.patients_per_day > 0.0
       and rules.relies_on(bank.stocks[site], demand.kind, @kind)
   )
-}
-
-proof fn older_unit_covers(bank: Bank, policy: Policy, site: Site, kind: Kind) {
-  spec units = bank.shelf(site, kind)
-
-  require units.size > 1
-
-  claim every wanted: Kind {
-    not is_last_for(bank, policy, site, wanted, units[units.size - 1])
-  }
-
-  spec last = units[units.size - 1]
-  prove bank.copies_at(site, units[0]) > Int(units[0] == last)
-}
-
-proof fn only_unit_covers(bank: Bank, policy: Policy, site: Site, kind: Kind) {
-  require site < bank.stocks.size and site < policy.sites.size
-
-  spec units = bank.shelf(site, kind)
-  spec stock = bank.stocks[site]
-  spec rules = Rules { table: bank.table, reserves: policy.sites[site].reserves, today: bank.today }
-  claim if units.size == 1 {
-    every wanted: Kind {
-      is_last_for(bank, policy, site, wanted, units[0]) == rules.has_only(stock, wanted, kind)
-    }
-  }
-
-  if units.size == 1 {
-    prove every other: Unit {
-      if other.kind == kind { stock.copies(other) == Int(other == units[0]) }
-    }
-  }
 }

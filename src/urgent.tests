@@ -122,3 +122,20 @@ test "a lender doesn't count on a substitute that it reserves" {
   expect lent_by_city([at(city, [5])], 0, `{"until_days_left": 4}`) == [5]
   expect lent_by_city([at(city, [5])], 0, `{"until_days_left": 5}`).is_empty()
 }
+
+test "a lender doesn't count on its last units as substitutes, and may lend them" {
+  last_two = `{"last_units": 2}`
+  expect lent_by_city([at(city, [4, 5]), at(city, [6], o_pos)], 0, last_two) == [5, 4]
+  expect lent_by_city([at(city, [4, 5])], 0, last_two) == [5, 4]
+  expect lent_by_city([at(city, [4, 5]), at(city, [6], o_pos)], 1, last_two) == [5]
+}
+
+test "a loan doesn't leave a type of patient with only held units" {
+  four = at(city, [4, 5, 6, 7])
+  expect lent_by_city([four], 0, `{"last_units": 2}`) == [7]
+  expect lent_by_city([four], 0, `{"last_units": 2, "until_days_left": 3}`) == [7]
+
+  // Here its O+ patients still have a unit that's near its expiry, or one of their own type.
+  expect lent_by_city([four], 0, `{"last_units": 2, "until_days_left": 4}`) == [7, 6, 5]
+  expect lent_by_city([four, at(city, [9], o_pos)], 0, `{"last_units": 2}`) == [7, 6, 5, 4]
+}
