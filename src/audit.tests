@@ -9,18 +9,23 @@ import ./stock { Unit }
 import ./world { Conditions, World }
 
 type State = stocked(site: Int) | traveling(to: Int, due: Int, mode: Mode) | gone
-data Record { unit: Unit, state: State }
+
+// `moved_at` counts the moves before this unit's last one.
+data Record { unit: Unit, state: State, moved_at: Int = 0 }
 
 type Auditor {
   plan: Plan,
   today: Int = -1,
   records: List<Record> = [],
+  move_count: Int = 0,
   awaiting_trips: Set<(Int, Int)> = Set(),  // Each from one site to another.
 }
 
+// In the order that they came, which says which are held, of those that expire on the same day.
 fn Auditor.shelf(self, site: Int, kind: Int) -> List<Unit> {
   @records
     .filter(record => record.state == :stocked(site) and record.unit.kind == kind)
+    .sorted_by(record => record.moved_at)
     .map(record => record.unit)
 }
 
@@ -28,14 +33,15 @@ fn Auditor.shelf(self, site: Int, kind: Int) -> List<Unit> {
 fn Auditor.candidates(self, site: Int, wanted: Int) -> List<Unit> {
   exact = @shelf(site, wanted)
   if not exact.is_empty() { return exact }
-  @plan.kinds[wanted].accepts
-    .flat_map(kind => @shelf(site, kind))
-    .filter(unit => @plan.releases(site, unit.kind, unit.expires - @today))
+  @plan.kinds[wanted].accepts.flat_map(
+    kind => @plan.not_held(site, kind, @shelf(site, kind), @today)
+  )
 }
 
 fn Auditor.move(edit self, unit: Unit, from: State, to: State) {
-  expect @records[unit.id] == Record { unit, state: from }
-  @records[unit.id].state = to
+  expect @records[unit.id].unit == unit and @records[unit.id].state == from
+  @records[unit.id] = Record { unit, state: to, moved_at: @move_count }
+  @move_count += 1
 }
 
 // Every trip that's scheduled is made, on the first day that the roads at both its ends are open.

@@ -201,9 +201,9 @@ fn Model.offer(self, site: Int, kind: Int) -> Unit? {
 
 // The unit that a patient would get next.
 fn Model.best(self, site: Int, wanted: Int) -> Unit? {
-  substitutes = @plan.kinds[wanted].accepts
-    .flat_map(kind => @good_on(site, kind, @today))
-    .filter(unit => @plan.releases(site, unit.kind, unit.expires - @today))
+  substitutes = @plan.kinds[wanted].accepts.flat_map(
+    kind => @plan.not_held(site, kind, @good_on(site, kind, @today), @today)
+  )
   (@good_on(site, wanted, @today) + substitutes.sorted_by(unit => unit.expires)).first()
 }
 

@@ -1,6 +1,7 @@
 // Generates scenarios for tests, in which each shelf has its own demand and rules. A Plan is what
 // the planner means, and the program only sees the file that's written from it.
 import sim
+import ./stock { Unit }
 
 // The first three kinds are one product, and the other two are a second with the same type names.
 pub const kind_count = 5
@@ -16,7 +17,7 @@ pub data BloodType { shelf_life_days: Int, collected_per_day: Int, accepts: List
 // The season is a first and a last day, and runs over the new year if the last is earlier.
 pub data Level { season: (Int, Int)?, units: Int, min_days_left: Int, sends_freshest: Bool? }
 
-pub type Reserve = nothing | always | until(Int)
+pub data Reserve { last_units: Int?, until_days_left: Int? }
 
 pub data Return { to: Int, days_left: Int, shipping_days: Int? }
 
@@ -26,7 +27,7 @@ pub data Shelf {
   patients_per_day: F64 = 0.0,
   units_per_patient: Int = 1,
   levels: List<Level> = [],
-  reserve: Reserve = :nothing,
+  reserves: List<Reserve> = [],
   returns: Return? = none,
   floor: Int = 0,
   sources: List<Source> = [],  // Empty if the shelf has no urgent rule.
@@ -62,13 +63,13 @@ pub fn Plan.trip_days(self, from: Int, to: Int, kind: Int) -> Int {
     else (@sites[from].shipping_days + @sites[to].shipping_days)
 }
 
-// Whether this hospital lets a unit go to a patient of another type.
-pub fn Plan.releases(self, site: Int, kind: Int, days_left: Int) -> Bool {
-  match @sites[site].shelves[kind].reserve {
-    :nothing => true
-    :always => false
-    :until(limit) => days_left <= limit
-  }
+// The units on a shelf that this hospital lets go to a patient of another type, oldest first.
+pub fn Plan.not_held(self, site: Int, kind: Int, shelf: [Unit], today: Int) -> List<Unit> {
+  units = shelf.sorted_by(unit => unit.expires)
+  rule = @sites[site].shelves[kind].reserves.last() else return units
+  var held = copy units.last_items(rule.last_units else units.size)
+  if rule.until_days_left is some(limit) { held.retain(unit => unit.expires - today > limit) }
+  units.filter(unit => not held.has(unit))
 }
 
 pub fn Plan.draw() -> Plan {
@@ -117,7 +118,10 @@ fn draw_shelf(site: Int, hospital_count: Int, max_sources: Int) -> Shelf {
       min_days_left: Sim.below(7),
       sends_freshest: maybe(Sim.below(2) == 1),
     }),
-    reserve: [Reserve.nothing, :always, :until(Sim.below(7))][Sim.below(3)],
+    reserves: List.filled_by(Sim.below(3), _ => Reserve {
+      last_units: maybe(Sim.below(4)),
+      until_days_left: maybe(Sim.below(7)),
+    }),
     returns: if to == site { none } else { returns },
     floor: if sources.is_empty() { 0 } else { Sim.below(5) },
     sources,
@@ -141,7 +145,7 @@ pub fn Plan.file(self) -> Text {
       'policies': [\{
         'name': 'drawn',
         'stock': {@rules(shelf => shelf.levels.map(level => level.members()))},
-        'reserve': {@rules(shelf => shelf.reserve_rules())},
+        'reserve': {@rules(shelf => shelf.reserves.map(reserve => reserve.members()))},
         'returns': {@rules(shelf => shelf.return_rules())},
         'urgent': {@rules(shelf => shelf.urgent_rules())},
         'schedule': {list(scheduled.map(site => @sites[site].schedule_rule(site)))}
@@ -211,12 +215,9 @@ fn Level.members(self) -> Text {
 
 fn month_day(day: Int) -> Text { "01-{(day + 1).zero_pad(2)}" }
 
-fn Shelf.reserve_rules(self) -> List<Text> {
-  match @reserve {
-    :nothing => []
-    :always => [""]
-    :until(days) => [", 'until_days_left': {days}"]
-  }
+fn Reserve.members(self) -> Text {
+  (@last_units.map(units => ", 'last_units': {units}") else "")
+    + (@until_days_left.map(days => ", 'until_days_left': {days}") else "")
 }
 
 fn Shelf.return_rules(self) -> List<Text> {
