@@ -4,7 +4,7 @@ import ./samples { sample_text }
 
 const manitoba: [u8] = embed "../examples/manitoba.json"
 
-// Scenarios with urgent rules, and the output that the owner gave for each.
+// Scenarios with urgent rules or last_units, and the output that the owner gave for each.
 const golden = embed "golden/"
 
 fn with_tool(scene: fn()) {
@@ -136,6 +136,12 @@ test "urgent supply is reported if any policy has a rule for it, even one that a
   })
 }
 
+fn check_golden(command: Str, output_file: Str) {
+  for (name, contents) in golden { write_file(name, contents) }
+  stdout = read_file(output_file) else panic("each case has its output")
+  expect run_command(command) == CommandResult { stdout }
+}
+
 test "urgent supply gives the outputs that the owner worked out" with scenarios {
   (command, output_file) = each(
     ("trace closed_road.json --policy p --seed 2", "closed_road.txt"),
@@ -145,11 +151,20 @@ test "urgent supply gives the outputs that the owner worked out" with scenarios 
     ("trace returns.json --policy p --seed 45", "returns.txt"),
     ("compare by_site.json --runs 1 --seed 237 --by-site", "by_site.txt"),
   )
-  with_tool(() => {
-    for (name, contents) in golden { write_file(name, contents) }
-    stdout = read_file(output_file) else panic("each case has its output")
-    expect run_command(command) == CommandResult { stdout }
-  })
+  with_tool(() => check_golden(command, output_file))
+}
+
+test "last_units gives the outputs that the owner worked out" with scenarios {
+  (command, output_file) = each(
+    ("trace held_last_two.json --policy p --seed 84", "held_last_two.txt"),
+    ("trace held_own_type.json --policy p --seed 83", "held_own_type.txt"),
+    ("trace held_each_shelf.json --policy p --seed 18", "held_each_shelf.txt"),
+    ("trace held_near_expiry.json --policy p --seed 531", "held_near_expiry.txt"),
+    ("trace held_lent.json --policy p --seed 23", "held_lent.txt"),
+    ("compare held_policies.json --runs 1 --seed 4 --csv", "held_policies.txt"),
+    ("compare held_by_site.json --runs 1 --seed 4 --by-site", "held_by_site.txt"),
+  )
+  with_tool(() => check_golden(command, output_file))
 }
 
 test "a trace is of the same run that compare counts" with scenarios {
@@ -204,6 +219,13 @@ test "an unknown source, or a floor without any, exits with 2" with scenarios {
       == "bloodplan: bad.json: policy \"trial\", urgent[0]: there's no hospital \"Churchill\"\n"
     expect complaint(`"stock"`, `"urgent": [{"floor": 1}], "stock"`)
       == "bloodplan: bad.json: policy \"trial\", urgent[0]: a floor above 0 needs sources\n"
+  })
+}
+
+test "a bad last_units exits with 2" with scenarios {
+  with_tool(() => {
+    expect complaint(`"stock"`, `"reserve": [{"last_units": -1}], "stock"`)
+      == "bloodplan: bad.json: line 18: policies[0].reserve[0].last_units: must be 0 to 1000000\n"
   })
 }
 
