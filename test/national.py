@@ -1,6 +1,7 @@
 #!/usr/bin/env python3
 """Runs the built program on a network the size of all of Canada's: 300 hospitals, and over 800,000
-units a year. It tries no urgent supply, a usual floor and the highest one."""
+units a year. It tries no urgent supply, a usual floor and the highest one, and then holds the last
+few units of each shelf, and the most that it can."""
 import csv
 import json
 import os
@@ -41,6 +42,10 @@ scenario["policies"] += [
     | {"name": f"floor {floor}", "urgent": [{"floor": floor, "sources": sources}]}
     for floor in (2, 1_000_000)
 ]
+scenario["policies"] += [
+    scenario["policies"][1] | {"name": f"last {units}", "reserve": [{"last_units": units}]}
+    for units in (5, 1_000_000)
+]
 with open("national.json", "w") as file:
     json.dump(scenario, file)
 
@@ -55,7 +60,8 @@ def total(row, *columns):
     return sum(int(row[column]) for column in columns)
 
 
-assert [int(row["flights"]) > 0 for row in rows] == [False, True, True], rows
+assert [int(row["flights"]) > 0 for row in rows] == [False, True, True, True, True], rows
+assert [int(row["substitutes"]) > 0 for row in rows[3:]] == [True, False], rows
 for row in rows:
     assert abs(total(row, "collected") - 2300 * 365) < 5000, row
     assert abs(total(row, "needed") - 2040 * 365) < 7000, row
