@@ -143,6 +143,26 @@ pub fn Bank.issue(edit self, site: Site, wanted: Kind, reserves: [Reserve]) -> U
     )
   }
 
+  // It takes the oldest unit of one shelf.
+  claim every other: Site, kind: Kind {
+    shelf = (old self).shelf(other, kind)
+    if result is some(given) and other == site and kind == given.kind {
+      shelf.first() == given and @shelf(other, kind) == shelf.without(0)
+    } else {
+      @shelf(other, kind) == shelf
+    }
+  }
+
+  // A patient of another type leaves a shelf all the units that were held on it.
+  claim every kind, reserve in reserves {
+    shelf = (old self).shelf(site, kind)
+    every unit in shelf[max(shelf.size - (reserve.last_units else shelf.size), 0)..] {
+      kind == wanted
+        or (reserve.until_days_left is some(limit) and unit.expires - @today <= limit)
+        or @shelf(site, kind).has(unit)
+    }
+  }
+
   // The patient only goes short if nothing is allowed, and nothing that's allowed was better.
   claim every unit: Unit {
     rules = Rules { table: @table, reserves, today: @today }

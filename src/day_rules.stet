@@ -77,7 +77,7 @@ spec fn is_allowed(bank: Bank, policy: Policy, site: Site, wanted: Kind, unit: U
 }
 
 // How many units of this one's kind a site has that are at least as fresh, with it if it's there.
-spec fn count_as_fresh(bank: Bank, site: Site, unit: Unit) -> Int {
+pub spec fn count_as_fresh(bank: Bank, site: Site, unit: Unit) -> Int {
   good_on(bank.shelf(site, unit.kind), unit.expires)
 }
 
@@ -119,8 +119,10 @@ pub spec fn is_last_for(bank: Bank, policy: Policy, site: Site, wanted: Kind, un
 }
 
 // A patient's unit was in date and allowed, and no better one is left at their hospital. If they
-// went short, nothing that's allowed is left there. `bank` is from later on the same day.
+// went short, nothing that's allowed is left there. `bank` is from later on the same day. So unless
+// a substitute was near its expiry, its shelf still has the last units that its reserve holds.
 pub spec fn treats_by_rule(event: Event, bank: Bank, policy: Policy) -> Bool {
+  opaque
   match event {
     :issued(site, wanted, given) => given.expires >= bank.today
       and would_allow(bank, policy, site, wanted, given, count_as_fresh(bank, site, given))
@@ -148,5 +150,73 @@ pub spec fn is_dated_by_rule(event: Event, network: Network, today: Day) -> Bool
     network.kinds.get(unit.kind) is some(kind) and unit.expires == today + kind.shelf_life_days
   } else {
     true
+  }
+}
+
+pub spec fn is_substitution(event: Event) -> Bool {
+  event is :issued(_, wanted, given) and given.kind != wanted
+}
+
+pub spec fn has_substitutes(events: [Event]) -> Bool {
+  events.count(event => is_substitution(event)) > 0
+}
+
+pub spec fn shelf_size(bank: Bank, site: Site, kind: Kind) -> Int {
+  opaque
+
+  claim result >= 0
+
+  bank.shelf(site, kind).size
+}
+
+pub spec fn awaits_exact_match(bank: Bank, patient: Patient) -> Bool {
+  patient.units > 0 and shelf_size(bank, patient.site, patient.kind) > 0
+}
+
+// Issuing a shelf's oldest unit can't put an earlier event in the wrong, as long as no exact match
+// comes after a substitute.
+pub proof fn issue_keeps_rules(
+  before: Bank,
+  bank: Bank,
+  policy: Policy,
+  site: Site,
+  wanted: Kind,
+  given: Unit,
+) {
+  require bank.today == before.today and bank.table == before.table
+  require is_allowed(before, policy, site, wanted, given)
+  require before.shelf(site, given.kind).first() == given
+  require every other: Site, kind: Kind {
+    shelf = before.shelf(other, kind)
+    bank.shelf(other, kind)
+      == if other == site and kind == given.kind { shelf.without(0) } else { shelf }
+  }
+
+  claim every event: Event {
+    if treats_by_rule(event, before, policy)
+        and not (is_substitution(event) and given.kind == wanted) {
+      treats_by_rule(event, bank, policy)
+    }
+  }
+
+  claim would_allow(bank, policy, site, wanted, given, count_as_fresh(bank, site, given))
+  claim every other: Site, unit: Unit {
+    count_as_fresh(bank, other, unit) <= count_as_fresh(before, other, unit)
+  }
+
+  prove every other: Site, unit: Unit {
+    bank.copies_at(other, unit) <= before.copies_at(other, unit)
+  }
+
+  prove every other: Site, unit: Unit {
+    count_as_fresh(bank, other, unit)
+      == count_as_fresh(before, other, unit)
+        - Int(other == site and unit.kind == given.kind and given.expires >= unit.expires)
+  }
+
+  prove every unit: Unit {
+    if unit.kind == given.kind and unit.expires <= given.expires {
+      count_as_fresh(before, site, unit) == before.shelf(site, given.kind).size
+    }
   }
 }

@@ -1,7 +1,8 @@
 // Plays days under one policy, and says what happened on each.
 import ./bank { Bank, Discard, Journey, Site, is_held_up }
 import ./day_rules {
-  has_nothing_for, is_dated_by_rule, travels_by_rule, treats_by_rule, units_answered, units_needed,
+  awaits_exact_match, has_nothing_for, has_substitutes, is_dated_by_rule, is_substitution,
+  shelf_size, travels_by_rule, treats_by_rule, units_answered, units_needed,
 }
 import ./dispatch
 import ./ledger { is_record, is_step }
@@ -191,7 +192,8 @@ fn Simulation.treat(edit self, patients: [Patient]) -> List<Event> {
 
   var events = List<Event>(), waiting = copy patients
   events.reserve(patients.size)
-  for edit patient in waiting {
+  for at, edit patient in waiting {
+    invariant is_step(events, old @bank, @bank)
     invariant every site: Site, kind: Kind {
       units_answered(events, site, kind) + units_needed(waiting, site, kind)
         == units_needed(patients, site, kind)
@@ -199,12 +201,15 @@ fn Simulation.treat(edit self, patients: [Patient]) -> List<Event> {
 
     invariant every event in events { treats_by_rule(event, @bank, @policy) }
     invariant every event in events { event is :issued(_, _, _) | :short(_) }
+    invariant not has_substitutes(events)
+    invariant every done in waiting[..at] { not awaits_exact_match(@bank, done) }
 
     exact = min(patient.units, @bank.stocks[patient.site].shelves[patient.kind].size)
     patient.units -= @issue(Patient { ..patient, units: exact }, edit events)
   }
 
   for at, patient in waiting {
+    invariant is_step(events, old @bank, @bank)
     invariant every site: Site, kind: Kind {
       units_answered(events, site, kind) + units_needed(waiting[at..], site, kind)
         == units_needed(patients, site, kind)
@@ -212,8 +217,10 @@ fn Simulation.treat(edit self, patients: [Patient]) -> List<Event> {
 
     invariant every event in events { treats_by_rule(event, @bank, @policy) }
     invariant every event in events { event is :issued(_, _, _) | :short(_) }
+    invariant every other in waiting { not awaits_exact_match(@bank, other) }
 
     missing = patient.units - @issue(patient, edit events)
+    prove every short: Patient { is_step([Event.short(short)], @bank, @bank) }
     if missing > 0 { events.push(:short(Patient { ..patient, units: missing })) }
   }
 
@@ -223,6 +230,10 @@ fn Simulation.treat(edit self, patients: [Patient]) -> List<Event> {
 // Returns how many units the patient got.
 fn Simulation.issue(edit self, patient: Patient, edit events: List<Event>) -> Size {
   proved require every event in events { treats_by_rule(event, @bank, @policy) }
+
+  // An exact match that came after a substitute could take a unit that had been counted as held.
+  proved require not (has_substitutes(events) and awaits_exact_match(@bank, patient))
+
   claim every event in events { treats_by_rule(event, @bank, @policy) }
   claim every start: Bank {
     if is_step(old events, start, old @bank) { is_step(events, start, @bank) }
@@ -236,6 +247,17 @@ fn Simulation.issue(edit self, patient: Patient, edit events: List<Event>) -> Si
 
   claim if result < patient.units { has_nothing_for(@bank, @policy, patient.site, patient.kind) }
 
+  // The patient's own shelf is emptied before they get a substitute.
+  spec exact = shelf_size(old @bank, patient.site, patient.kind)
+  claim result >= min(patient.units, exact)
+  claim has_substitutes(events) == (has_substitutes(old events) or result > exact)
+  claim shelf_size(@bank, patient.site, patient.kind) == max(exact - result, 0)
+  claim every site: Site, kind: Kind {
+    shelf_size(@bank, site, kind) <= shelf_size(old @bank, site, kind)
+  }
+
+  claim every event in events { event is :issued(_, _, _) or (old events).has(event) }
+
   for given in 0..patient.units {
     invariant every site: Site, kind: Kind {
       units_answered(events, site, kind) - units_answered(old events, site, kind)
@@ -247,10 +269,52 @@ fn Simulation.issue(edit self, patient: Patient, edit events: List<Event>) -> Si
       if is_step(old events, start, old @bank) { is_step(events, start, @bank) }
     }
 
-    unit = @bank.issue(patient.site, patient.kind, @policy.sites[patient.site].reserves)
-      else return given
-    events.push(:issued(patient.site, patient.kind, unit))
+    invariant has_substitutes(events) == (has_substitutes(old events) or given > exact)
+    invariant shelf_size(@bank, patient.site, patient.kind) == max(exact - given, 0)
+    invariant every site: Site, kind: Kind {
+      shelf_size(@bank, site, kind) <= shelf_size(old @bank, site, kind)
+    }
+
+    invariant every event in events { event is :issued(_, _, _) or (old events).has(event) }
+
+    event = @issue_one(patient.site, patient.kind) else return given
+    events.push(event)
   }
 
   patient.units
+}
+
+// Returns none if the hospital has nothing that the patient may have.
+fn Simulation.issue_one(edit self, site: Site, wanted: Kind) -> Event? {
+  spec has_exact = shelf_size(old @bank, site, wanted) > 0
+  claim if result is none {
+    identical(@bank, old @bank) and not has_exact and has_nothing_for(@bank, @policy, site, wanted)
+  }
+
+  claim if result is some(event) { is_step([event], old @bank, @bank) }
+  claim if result is some(event) { treats_by_rule(event, @bank, @policy) }
+  claim if result is some(event) {
+    event is :issued(at, needed, given)
+      and (at, needed) == (site, wanted)
+      and (given.kind == wanted) == has_exact
+      and every other: Site, kind: Kind {
+        shelf_size(@bank, other, kind)
+          == shelf_size(old @bank, other, kind) - Int(other == site and kind == given.kind)
+      }
+  }
+
+  claim every earlier: Event {
+    if treats_by_rule(earlier, old @bank, @policy)
+        and not (is_substitution(earlier) and has_exact) {
+      treats_by_rule(earlier, @bank, @policy)
+    }
+  }
+
+  prove if @bank.shelf(site, wanted).first() is some(exact) {
+    exact.kind == wanted and @bank.copies_at(site, exact) > 0
+  }
+
+  unit = try @bank.issue(site, wanted, @policy.sites[site].reserves)
+  proof day_rules.issue_keeps_rules(old @bank, @bank, @policy, site, wanted, unit)
+  :issued(site, wanted, unit)
 }

@@ -1,6 +1,6 @@
 // Brings shelves up to their floors without waiting for the schedule, from a neighbor or by air.
 import ./bank { Bank, Journey, Mode, Site }
-import ./day_rules { has_nothing_for, is_last_cover, is_last_for }
+import ./day_rules { count_as_fresh, has_nothing_for, is_last_cover, is_last_for }
 import ./issuing { Rules }
 import ./network { Network }
 import ./policy { Policy, Source }
@@ -245,7 +245,9 @@ fn Supply.send_freshest(self, edit bank: Bank, to: Site, source: Source) -> Jour
   freshest = bank.stocks[source.from].shelves[@kind].size - 1
   proof freshest_is_good(bank.stocks[source.from].shelves[@kind], bank.today + source.shipping_days)
   mode = if source.by_air { Mode.flown } else { Mode.rushed }
-  bank.ship(source.from, @kind, freshest, to, source.shipping_days, mode)
+  journey = bank.ship(source.from, @kind, freshest, to, source.shipping_days, mode)
+  proof only_last_uncovers(old bank, bank, @policy, journey)
+  journey
 }
 
 fn Supply.may_send(self, bank: Bank, to: Site, request: Request) -> Bool {
@@ -274,6 +276,7 @@ fn Supply.would_uncover(self, bank: Bank, site: Site) -> Bool {
   // takes that unit, or makes it one of the last that the reserve holds.
   reserves = @policy.sites[site].reserves
   left = bank.stocks[site].shelves[@kind].size - 1
+  proof oldest_units_tell_cover(bank, @policy, site, @kind)
   if left > 0 and reserves[@kind].last_units != left { return false }
 
   rules = Rules { table: bank.table, reserves, today: bank.today }
@@ -281,4 +284,76 @@ fn Supply.would_uncover(self, bank: Bank, site: Site) -> Bool {
     demand => demand.patients_per_day > 0.0
       and rules.relies_on(bank.stocks[site], demand.kind, @kind)
   )
+}
+
+// To judge a lender's cover, it's enough to look at the oldest unit on each of its shelves.
+proof fn oldest_units_tell_cover(bank: Bank, policy: Policy, site: Site, kind: Kind) {
+  require site < bank.stocks.size and site < policy.sites.size
+
+  spec units = bank.shelf(site, kind)
+  spec stock = bank.stocks[site]
+  spec rules = Rules { table: bank.table, reserves: policy.sites[site].reserves, today: bank.today }
+  claim if units.last() is some(freshest) {
+    every wanted: Kind {
+      is_last_for(bank, policy, site, wanted, freshest) == rules.would_run_out(stock, wanted, kind)
+    }
+  }
+
+  prove every other: Kind {
+    if bank.shelf(site, other).first() is some(oldest) {
+      oldest.kind == other
+        and bank.copies_at(site, oldest) > 0
+        and count_as_fresh(bank, site, oldest) == bank.shelf(site, other).size
+    }
+  }
+
+  prove every wanted: Kind {
+    has_nothing_for(bank, policy, site, wanted)
+      == every other: Kind { not rules.has_for(stock, wanted, other, 0) }
+  }
+
+  if units.last() is some(freshest) {
+    prove freshest.kind == kind
+    prove every other: Unit {
+      if stock.copies(other) > 0 {
+        bank.shelf(site, other.kind).first() is some(oldest)
+          and oldest.expires <= other.expires
+          and (other.kind != kind or other.expires <= freshest.expires)
+      }
+    }
+
+    prove if units.size > 1 { bank.copies_at(site, units[0]) > Int(units[0] == freshest) }
+    prove every other: Unit {
+      if units.size == 1 and other.kind == kind { stock.copies(other) == Int(other == freshest) }
+    }
+
+    prove every wanted: Kind, other: Kind {
+      if is_last_for(bank, policy, site, wanted, freshest) {
+        not rules.has_for(stock, wanted, other, Int(other == kind))
+      }
+    }
+
+    prove every wanted: Kind {
+      if is_last_for(bank, policy, site, wanted, freshest) { rules.has_for(stock, wanted, kind, 0) }
+    }
+  }
+}
+
+// `is_last_for` foresees every type of patient that a loan really leaves with nothing.
+proof fn only_last_uncovers(before: Bank, bank: Bank, policy: Policy, journey: Journey) {
+  spec lent = journey.unit
+
+  require bank.has_shipped(before, [journey])
+  require every site: Site, unit: Unit {
+    count_as_fresh(bank, site, unit)
+      == count_as_fresh(before, site, unit)
+        - Int(site == journey.from and unit.kind == lent.kind and lent.expires >= unit.expires)
+  }
+
+  claim every site: Site, wanted: Kind {
+    if has_nothing_for(bank, policy, site, wanted)
+        and not has_nothing_for(before, policy, site, wanted) {
+      site == journey.from and is_last_for(before, policy, site, wanted, lent)
+    }
+  }
 }
