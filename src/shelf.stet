@@ -140,8 +140,3 @@ pub proof fn count_good_tail(shelf: [Unit], first: Int, day: Int) {
   require every at, unit in shelf { (unit.expires >= day) == (at >= first) }
   claim good_on(shelf, day) == shelf.size - first
 }
-
-pub proof fn freshest_is_good(shelf: Shelf, day: Int) {
-  require good_on(shelf.units(), day) > 0
-  claim shelf.units()[shelf.size - 1].expires >= day
-}

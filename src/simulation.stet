@@ -259,23 +259,12 @@ fn Simulation.issue(edit self, patient: Patient, edit events: List<Event>) -> Si
   claim every event in events { event is :issued(_, _, _) or (old events).has(event) }
 
   for given in 0..patient.units {
-    invariant every site: Site, kind: Kind {
-      units_answered(events, site, kind) - units_answered(old events, site, kind)
-        == if site == patient.site and kind == patient.kind { given } else { 0 }
-    }
-
-    invariant every event in events { treats_by_rule(event, @bank, @policy) }
     invariant every start: Bank {
       if is_step(old events, start, old @bank) { is_step(events, start, @bank) }
     }
 
     invariant has_substitutes(events) == (has_substitutes(old events) or given > exact)
     invariant shelf_size(@bank, patient.site, patient.kind) == max(exact - given, 0)
-    invariant every site: Site, kind: Kind {
-      shelf_size(@bank, site, kind) <= shelf_size(old @bank, site, kind)
-    }
-
-    invariant every event in events { event is :issued(_, _, _) or (old events).has(event) }
 
     event = @issue_one(patient.site, patient.kind) else return given
     events.push(event)

@@ -4,7 +4,7 @@ import ./day_rules { count_as_fresh, has_nothing_for, is_last_cover, is_last_for
 import ./issuing { Rules }
 import ./network { Network }
 import ./policy { Policy, Source }
-import ./shelf { freshest_is_good, good_on }
+import ./shelf { good_on }
 import ./stock { Day, Kind, Unit }
 
 // What today's urgent units of one kind go by.
@@ -243,7 +243,6 @@ fn Supply.send_freshest(self, edit bank: Bank, to: Site, source: Source) -> Jour
   claim keeps_cover(old bank, bank, @network, @policy)
 
   freshest = bank.stocks[source.from].shelves[@kind].size - 1
-  proof freshest_is_good(bank.stocks[source.from].shelves[@kind], bank.today + source.shipping_days)
   mode = if source.by_air { Mode.flown } else { Mode.rushed }
   journey = bank.ship(source.from, @kind, freshest, to, source.shipping_days, mode)
   proof only_last_uncovers(old bank, bank, @policy, journey)
@@ -305,11 +304,6 @@ proof fn oldest_units_tell_cover(bank: Bank, policy: Policy, site: Site, kind: K
         and bank.copies_at(site, oldest) > 0
         and count_as_fresh(bank, site, oldest) == bank.shelf(site, other).size
     }
-  }
-
-  prove every wanted: Kind {
-    has_nothing_for(bank, policy, site, wanted)
-      == every other: Kind { not rules.has_for(stock, wanted, other, 0) }
   }
 
   if units.last() is some(freshest) {
