@@ -75,7 +75,7 @@ A `stock`, `reserve`, `returns` or `urgent` rule can be limited by `hospitals`, 
 | Rule | What it does |
 |-|-|
 | `stock` | Keeps each shelf, which is one type at one hospital, at the larger of `units` = 0 and `days_of_demand` = 0, rounded up. With `season`?, it only applies to what's sent then, so begin it in time to get ahead of a closure. Only units that will have `min_days_left` = 0 when a shipment arrives count toward the level. `send` is `"oldest"` or `"freshest"`, and by default is freshest only for a shelf that makes returns. A shelf with no rule isn't stocked. |
-| `reserve` | Keeps these types for their own patients, or only until a unit has `until_days_left`? or fewer. `"reserve": [{}]` turns substitution off. With no rule, the whole table is used. |
+| `reserve` | Holds each shelf, or only its freshest `last_units`?, for patients of its own type. A unit with `until_days_left`? or fewer is never held. `"reserve": [{}]` turns substitution off. With no rule, the whole table is used. See [Holding the last few units](#holding-the-last-few-units). |
 | `returns` | Sends units with `days_left` or fewer `to` another hospital, as long as the shelf keeps the larger of that day's level and its floor. The center doesn't count units that old toward the level, so it sends fresher ones to relieve them. The trip takes `shipping_days` = the two hospitals' shipping days together. |
 | `schedule` | Ships to `hospitals` = all, and sends their returns, only on `weekdays`, such as `["mon", "thu"]`. With no rule, that's every day. A trip that a closure stops is made as soon as the roads at both ends are open. |
 | `urgent` | Brings a shelf up to its `floor`, in units, on any day. They come from `sources` = none, in order of preference. A floor of 0 asks for nothing, and any other needs a source. See [Urgent supply](#urgent-supply). |
@@ -83,6 +83,21 @@ A `stock`, `reserve`, `returns` or `urgent` rule can be limited by `hospitals`, 
 Each day, expired units are discarded, donations come in, shipments arrive, returns leave, urgent units leave, the center restocks, and then patients are treated. A shipment of 0 days is in time for them.
 
 Each hospital has one road, and the center is never closed. A unit only leaves on a day when the roads at both ends are open. Once it's due, it waits for as long as the road at the far end is closed, and may expire there. No other closure delays it: neither one that's over by the day it's due, nor one at the hospital that it has left. A flight ignores closures, leaving and arriving. [NOTES.md](NOTES.md) has the finer rules.
+
+### Holding the last few units
+
+This keeps each hospital's last two units of O- for O- patients, and lets the rest be used as substitutes. Winnipeg is exempt, since a `last_units` of 0 holds nothing.
+
+```json
+"reserve": [
+  {"types": ["O-"], "last_units": 2},
+  {"hospitals": ["Winnipeg"], "last_units": 0}
+]
+```
+
+- It goes by what's on the shelf as each unit is issued, and not by what's on its way. With 4 units of O-, an O+ patient who needs 3 gets 2 of them, and then another substitute if there is one. A shelf with 2 or fewer is all held.
+- A hospital whose only units for a type of patient are held for another type counts as uncovered.
+- Held units count toward the level and the floor, and can be returned or lent. But test 5 below refuses a loan that would leave a type of patient with only units that are held for another.
 
 ### Urgent supply
 
@@ -135,7 +150,7 @@ Types are taken in the scenario's order. For each, hospitals take turns, farthes
 2. Both roads are open today, or it's by air.
 3. The hospital has fewer units than its floor that will be good on the due day. That counts those on its shelf, urgent ones on their way whenever they're due, and others on their way that are due by the due day. While its road is closed, nothing that's coming by road counts.
 4. The source's shelf holds more units that will be good on the due day than the larger of `keep` and its own floor. Its level doesn't matter.
-5. Losing that unit wouldn't leave the source with nothing for a type of patient that it can serve now, among those whose rate there is above 0. That goes by the table and its own reserves.
+5. Losing that unit wouldn't leave the source with nothing for a type of patient that it can serve now, among those whose rate there is above 0. That goes by the table and its own reserves, which may hold an older unit in place of the one that's lent.
 
 `keep` binds only urgent sending. Urgent units count toward a level like any others on their way, and those that go by road wait at a closed one.
 
@@ -151,12 +166,14 @@ Proved of every unit, whatever moves it (src/bank.stet):
 - A new unit is stocked at the center, and one that arrives at the site that it was going to. A unit is only shipped, issued or discarded from where it is.
 - No unit is issued after its expiry, or against the compatibility table. It's discarded once it has expired, and not before.
 - A request for a unit gets an exact match if the hospital has one, and otherwise an allowed substitute. Either way, no other such unit there expires sooner. It's only refused if the hospital has none that's allowed.
+- A held unit is never given to a patient of another type.
 
 Proved of a whole day, for any network, policy, donations, patients and closures (`play_day` in src/simulation.stet):
 - The events, which `trace` prints and `compare` counts, have every collection, shipment, arrival, issue and discard that happened, and no others.
 - A new unit expires when its product's shelf life is up.
 - For each hospital and type of patient, the units issued and the units counted short add up to those that were needed.
 - A patient's unit is allowed by the table and by their own hospital's reserves, and no better one is left there as the day ends. If they go short, no unit that's allowed is left there.
+- If a shelf with a `last_units` gave a substitute, it ends the day with that many units that are at least as fresh, unless the substitute had `until_days_left` or fewer.
 - No unit leaves if it would expire before it's due. It's due when its route's shipping time is up.
 - An urgent unit comes from a source that the policy lists for its shelf, and is flown exactly if that source is by air.
 - Unless it's flown, no unit leaves on a day when the road at either end is closed, or arrives while the road at the far end is.
@@ -176,6 +193,6 @@ Only tested:
 - The order of the turns for urgent units, and that they're taken each day until a whole round sends nothing.
 - Adding up the events, the tables and the CSV.
 
-The tests generate networks of up to four hospitals, in which each shelf has its own demand, seasonal levels, reserve, return rule and urgent rule. They check every event of 30 days against the rules (src/audit.tests), and against a plain model (src/model.tests). A script works out one run's CSV and tables again from each example's trace, and checks that both examples print what's shown here. Another checks that a run isn't much slower with a year's stock on the shelves than with five days'.
+The tests generate networks of up to four hospitals, in which each shelf has its own demand, seasonal levels, reserves, return rule and urgent rule. They check every event of 30 days against the rules (src/audit.tests), and against a plain model (src/model.tests). A script works out one run's CSV and tables again from each example's trace, and checks that both examples print what's shown here. Another checks that a run isn't much slower with a year's stock on the shelves than with five days'.
 
 The proofs don't rule out a panic. Indexes and arithmetic that aren't proved safe are checked as the program runs.
