@@ -161,38 +161,43 @@ In a trace, an urgent unit leaves as `rushed` (by road) or `flown`, in place of 
 
 ## What's proved, and what's tested
 
+Here a unit is *allowed* for a patient if it's their own type, or if the table accepts it and their hospital's reserves don't hold it.
+
 Proved of every unit, whatever moves it (src/bank.stet):
 - Every collected unit is in exactly one state: stocked, traveling, issued or discarded.
-- A new unit is stocked at the center, and one that arrives at the site that it was going to. A unit is only shipped, issued or discarded from where it is.
+- A new unit is stocked at the center. A unit that arrives is stocked where it was sent. A unit is only shipped, issued or discarded from where it is.
 - No unit is issued after its expiry, or against the compatibility table. It's discarded once it has expired, and not before.
-- A request for a unit gets an exact match if the hospital has one, and otherwise an allowed substitute. Either way, no other such unit there expires sooner. It's only refused if the hospital has none that's allowed.
+- A patient gets their own type if the hospital has it, and otherwise an allowed substitute. Either way, it's the one that expires first.
 - A held unit is never given to a patient of another type.
 
 Proved of a whole day, for any network, policy, donations, patients and closures (`play_day` in src/simulation.stet):
-- The events, which `trace` prints and `compare` counts, have every collection, shipment, arrival, issue and discard that happened, and no others.
+- The day's events, from which all reports are made, record every collection, shipment, arrival, issue and discard that happened, and no others.
 - A new unit expires when its product's shelf life is up.
 - For each hospital and type of patient, the units issued and the units counted short add up to those that were needed.
-- A patient's unit is allowed by the table and by their own hospital's reserves, and no better one is left there as the day ends. If they go short, no unit that's allowed is left there.
-- If a shelf with a `last_units` gave a substitute, it ends the day with that many units that are at least as fresh, unless the substitute had `until_days_left` or fewer.
-- No unit leaves if it would expire before it's due. It's due when its route's shipping time is up.
-- An urgent unit comes from a source that the policy lists for its shelf, and is flown exactly if that source is by air.
+- A patient only gets allowed units. If they go short, their hospital ends the day with none that's allowed for them.
+- If a shelf with `last_units` gives a substitute, it still has that many units or more as the day ends, each at least as fresh as the substitute. The exception is a substitute with `until_days_left` days or fewer.
+- A unit is due when its route's shipping time is up. It never leaves if it would expire before then, and never arrives early.
+- An urgent unit comes from a source that the policy lists for its shelf. It's flown if that source is by air, and not otherwise.
 - Unless it's flown, no unit leaves on a day when the road at either end is closed, or arrives while the road at the far end is.
-- No unit arrives before it's due. Only that closed road keeps one that's due from arriving, and nothing holds up a flight.
+- Only a closed road at the far end makes a unit late, and a flight is never late.
 
 Proved of one step of the day:
-- A unit is only returned as a rule of the policy says. Its shelf keeps that day's level and its floor, in units that will outlast the trip (`send_back`). Finding which level is in season is only tested.
-- On its turn, a hospital gets the freshest unit at its first source that passes the five tests, and gets nothing only if none does (`take_turn` in src/urgent.stet). So nothing is sent to a shelf that has its floor, counting what's really on its way at that moment.
-- A loan leaves its lender the `keep` of the source that it's made under (`send_freshest`). All of a day's loans together take no shelf below its floor, and leave each hospital an allowed unit for every type of patient that it sees and could serve before (`urgent.send`).
-- A hospital is counted as uncovered, once, exactly if it has no allowed unit for some type whose rate there is above 0 (`check_cover`). That this is judged between the deliveries and the patients is only tested.
+- A unit is only returned as a rule of the policy says. A return leaves the shelf that day's level and its floor, in units that will outlast the trip (`send_back`).
+- On its turn for an urgent unit, a hospital gets the freshest at its first source that passes [the five tests](#urgent-supply), and gets nothing only if none does (`take_turn`). So no urgent unit goes to a shelf that has its floor, as test 3 counts it. That count leaves out some units, such as those behind a closed road.
+- A loan leaves the lender the `keep` that the borrower's rule gives for that source (`send_freshest`).
+- All of a day's loans together take no shelf below its floor. They leave each hospital an allowed unit for every type of patient that it sees and could serve before (`urgent.send`).
+- A hospital is counted as uncovered if it has no allowed unit for some type whose rate there is above 0, and not otherwise. It counts once, however many types it lacks (`check_cover`).
 
 Only tested:
-- Reading the file, which includes turning your names into that table and working out levels, reserves, floors, sources and shipping times.
+- That the table and the rules above are the ones that you wrote. The proofs don't cover reading the file or setting up a run from it: matching names, choosing among rules that overlap, and working out shelf lives, levels, reserves, floors, sources and shipping times. [REVIEWS.md](REVIEWS.md) has a bug in return rules that overlap.
+- Which level is in season, and which roads are closed on a day.
 - The random draws, and that a run plays each of its days with them, the same for every policy. That includes collecting as many units as were drawn.
-- The order of the day's steps and of its patients, and how ties are broken.
-- That shipments and returns are made when they should be: the schedule, how the center chooses and shares out units, and that every spare unit that's old enough goes back.
-- The order of the turns for urgent units, and that they're taken each day until a whole round sends nothing.
-- Adding up the events, the tables and the CSV.
+- That a day takes each of its steps, in order. For example, cover is judged after the deliveries and before the patients.
+- The order of a day's patients, and how ties are broken.
+- That shipments and returns are made when they should be: the schedule, how many units the center sends, how it chooses and shares them out, and that every spare unit that's old enough goes back.
+- The order of the turns for urgent units, and that they go on until a whole round sends nothing.
+- The trace, the tables and the CSV. That includes adding up the events, leaving out the warm-up, and counting the patients who went short.
 
 The tests generate networks of up to four hospitals, in which each shelf has its own demand, seasonal levels, reserves, return rule and urgent rule. They check every event of 30 days against the rules (src/audit.tests), and against a plain model (src/model.tests). A script works out one run's CSV and tables again from each example's trace, and checks that both examples print what's shown here. Another checks that a run isn't much slower with a year's stock on the shelves than with five days'.
 
-The proofs don't rule out a panic. Indexes and arithmetic that aren't proved safe are checked as the program runs.
+The proofs don't rule out a crash, or a run that never ends. Indexes and arithmetic that aren't proved safe are checked as the program runs.
