@@ -46,3 +46,27 @@ The owner has already settled or been told of these, which still hold:
 - One borrower can take a lender below another's `keep`. With a `keep` of 6 for Gillam and 0 for Lynn Lake, Thompson lent a shelf's last unit.
 - A seasonal level with the same dates as a closure is never delivered, and changes no result.
 - A closure that's over by a shipment's due day doesn't delay it.
+
+## 2027-01-08, second review, of commit 2765996
+
+### What was tried
+- 1,500 random scenarios of up to nine hospitals and three products, with random closures, and dates around a leap day, a new year, 1970 and 2100. Every number in the summary, `--by-site` and `--by-type` was worked out again from the traces, and matched. Each unit was always in one place, and both policies met the same donations and needs.
+- Older versions. The 1,000 scenarios without `last_units` gave the same tables, CSV and trace as commit 1c3f42d, as the ticket asks. The 500 that also had no urgent rules matched 86c1b36.
+- Changes that shouldn't alter a trace, and didn't: repeating a list of rules, reordering the policies, adding days at the end, moving `start` back over the warm-up, and adding rules that hold or ask for nothing. `stet build` and `stet release` agreed, as did one core and four. Neighboring seeds showed no correlation over 50,000 runs.
+- 2,835 files with one field changed to a null, a wrong shape, a doubled list or an extreme number, or with a field out of place. Also bad seasons and flags, policy names that look like flags or formulas, and deep nesting. Nothing panicked, and nothing malformed was accepted.
+- The national network with 28,800 stock rules, with 10,400 closures, and traced in full: 3 seconds or less each. With every hospital a source, too little blood and held units, it took 12. examples/urgent.json took 11 seconds for a million days, and 23 for 10,000 runs.
+
+### Bugs
+No new bug was found. The code hasn't changed since the first review, and both of its bugs still happen.
+
+### For the owner to decide
+An owner could have wanted each of these, but each could mislead a planner, and the program gives no warning. Figures are means of 20 runs, unless they say otherwise.
+
+1. **Should the center, by default, send units that will expire before the next truck?** Because it does, more donations can mean more shortages. In examples/manitoba.json under "weekly", Brandon is 46 units short. With every `collected_per_day` doubled it's 83, and tripled it's 527. A surplus ages at the center, which sends its oldest, and those count toward the level. With a `min_days_left` of 7 for Brandon, the three figures are 39, 0 and 0.
+2. **Should `compare` say how uncertain its means are?** README.md shows examples/urgent.json with 9.3 units short under "lean" and 4.6 under "deep". Over 2,000 runs they're 8.4 and 5.9. Taking those runs 20 at a time, as the default does, "deep" ranges from 2.3 to 13.5, and looks worse than "lean" in 11 of the 100 sets.
+3. **Should a floor cover a product that the hospital never uses?** In the Manitoba example, give "deep" a floor of 2 at Gillam and Lynn Lake, flown from the center in 0 days, with no `product` or `types`. In the first run, 362 units of platelets are flown there, and none is issued. Units short go from 95 to 204. With `"types": ["O+", "O-"]` they're 96.
+4. **Should a certain closure start again within its season?** Lynn Lake's runs from 01-10 to 01-31. With `"days": 22` the road is closed for those 22 days. With `"days": 21` it closes again on 01-31, for 42 days in all. In examples/urgent.json, that takes "deep" from 9 uncovered days to 22.
+5. **May a closure begin while another has the road closed?** README.md says that one begins on an "open day", and that each hospital has one road. But with a road closed from 01-10 to 01-31, a second closure of 6 days, whose season is just 01-30, keeps it closed through 02-04. A test shows that this is meant, but neither README.md nor NOTES.md says so. The Manitoba example has closures that overlap.
+6. **Should ties always go to the hospital that's listed first?** Take five identical hospitals, each a day away with one patient a day and a level of 4, sharing 4.5 donations a day that keep for 42 days. `--by-site` shows the first with 32 units short and 7 days uncovered, and the last with 50 and 16.
+7. **Should a season that ends on 02-28 include a leap day?** It doesn't, and both examples run through February 2028. In examples/urgent.json, close Lynn Lake's road from 01-10 to 02-28, and again from 03-01 to 03-31. Units leave for it on 02-29.
+8. **Should a closure with `"hospitals": []` be refused?** It's accepted and closes nothing, though a policy's rule with that list is refused.
