@@ -4,7 +4,7 @@ import ./samples { sample_text }
 
 const manitoba: [u8] = embed "../examples/manitoba.json"
 
-// Scenarios with urgent rules or last_units, and the output that the owner gave for each.
+// The owner's scenarios, and the output that they gave for each one that isn't refused.
 const golden = embed "golden/"
 
 fn with_tool(scene: fn()) {
@@ -136,10 +136,15 @@ test "urgent supply is reported if any policy has a rule for it, even one that a
   })
 }
 
-fn check_golden(command: Str, output_file: Str) {
+fn run_golden(command: Str) -> CommandResult {
   for (name, contents) in golden { write_file(name, contents) }
+  run_command(command)
+}
+
+fn check_golden(command: Str, output_file: Str) {
+  result = run_golden(command)
   stdout = read_file(output_file) else panic("each case has its output")
-  expect run_command(command) == CommandResult { stdout }
+  expect result == CommandResult { stdout }
 }
 
 test "urgent supply gives the outputs that the owner worked out" with scenarios {
@@ -165,6 +170,21 @@ test "last_units gives the outputs that the owner worked out" with scenarios {
     ("compare held_by_site.json --runs 1 --seed 4 --by-site", "held_by_site.txt"),
   )
   with_tool(() => check_golden(command, output_file))
+}
+
+test "return rules that overlap, form a chain or cross give the owner's outputs" with scenarios {
+  name = each("returns_replaced", "returns_chained")
+  with_tool(() => check_golden("compare {name}.json --runs 1 --seed 1 --csv", "{name}.txt"))
+}
+
+test "return rules that lead a type in a circle exit with 2" with scenarios {
+  with_tool(() => {
+    reason = `they lead red O- in a circle, from "City" to "North" to "Town" to "City"`
+    expect run_golden("compare returns_circle.json") == CommandResult {
+      exit_code: 2,
+      stderr: "bloodplan: returns_circle.json: policy \"circle\", returns: {reason}\n",
+    }
+  })
 }
 
 test "a trace is of the same run that compare counts" with scenarios {
