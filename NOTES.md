@@ -14,6 +14,7 @@
 8. Lending never takes a hospital's shelf below its floor or `keep`, and never leaves it without an allowed unit for a type of patient that it sees and could serve before.
 9. No urgent unit is sent if it would expire before it's due, or to a shelf that already has its floor in units that will be good on that day. That counts the units on the shelf, urgent ones on their way whenever they're due, and others that are due by then, but nothing that's coming by road while the hospital's road is closed.
 10. A held unit is never given to a patient of another type. A reserve holds its shelf's freshest `last_units`, or the whole shelf if it has no such field, but never a unit with `until_days_left` or fewer. That goes by what's on the shelf as each unit is issued.
+11. Returns alone never bring a unit back to a hospital that it has left.
 
 ## Other rules that a user would notice
 - A shelf life of N days means that a unit is good on the day it's collected and for N days more, and is discarded the next morning. It can be shipped on the day it's collected, since testing time isn't modeled.
@@ -31,7 +32,7 @@
 - A shelf above its level, as when a season ends, keeps its units until they're used, returned, lent or expired.
 - Returns go oldest first, and leave the larger of the shelf's level and floor. Units that couldn't arrive in date stay behind, and don't count as cover for those that go.
 - A stopped trip is made up by itself, with whatever is due to go on that later day. So a late return doesn't bring an extra shipment from the center.
-- A return rule that names no `hospitals` skips the hospital that it sends to.
+- A circle of return rules is refused even if no unit could go round it in date. Types of different products are different types, even if they have one name.
 - A floor doesn't raise a level, so a shelf with a floor and no `stock` rule gets nothing by the center's ordinary shipments.
 - If rules give one lender different `keep`s, each loan goes by that of the source that it's made under. So one borrower can take the lender below another's `keep`. The lender's own floor binds every loan.
 - An urgent rule is checked even if a later one replaces it, and so are its sources if its floor is 0. A hospital whose only source is itself is accepted: it borrows nothing, but keeps its floor when it lends or returns.

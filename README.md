@@ -76,7 +76,7 @@ A `stock`, `reserve`, `returns` or `urgent` rule can be limited by `hospitals`, 
 |-|-|
 | `stock` | Keeps each shelf, which is one type at one hospital, at the larger of `units` = 0 and `days_of_demand` = 0, rounded up. With `season`?, it only applies to what's sent then, so begin it in time to get ahead of a closure. Only units that will have `min_days_left` = 0 when a shipment arrives count toward the level. `send` is `"oldest"` or `"freshest"`, and by default is freshest only for a shelf that makes returns. A shelf with no rule isn't stocked. |
 | `reserve` | Holds each shelf, or only its freshest `last_units`?, for patients of its own type. A unit with `until_days_left`? or fewer is never held. `"reserve": [{}]` turns substitution off. With no rule, the whole table is used. See [Holding the last few units](#holding-the-last-few-units). |
-| `returns` | Sends units with `days_left` or fewer `to` another hospital, as long as the shelf keeps the larger of that day's level and its floor. The center doesn't count units that old toward the level, so it sends fresher ones to relieve them. The trip takes `shipping_days` = the two hospitals' shipping days together. |
+| `returns` | Sends units with `days_left` or fewer `to` another hospital, as long as the shelf keeps the larger of that day's level and its floor. The center doesn't count units that old toward the level, so it sends fresher ones to relieve them. The trip takes `shipping_days` = the two hospitals' shipping days together. A rule without `hospitals` also replaces earlier ones at the hospital that it sends to, where the shelves that it covers then have no return rule. The rules that are left may form a chain, but are refused if they lead any one type in a circle. |
 | `schedule` | Ships to `hospitals` = all, and sends their returns, only on `weekdays`, such as `["mon", "thu"]`. With no rule, that's every day. A trip that a closure stops is made as soon as the roads at both ends are open. |
 | `urgent` | Brings a shelf up to its `floor`, in units, on any day. They come from `sources` = none, in order of preference. A floor of 0 asks for nothing, and any other needs a source. See [Urgent supply](#urgent-supply). |
 
@@ -189,7 +189,8 @@ Proved of one step of the day:
 - A hospital is counted as uncovered if it has no allowed unit for some type whose rate there is above 0, and not otherwise. It counts once, however many types it lacks (`check_cover`).
 
 Only tested:
-- That the table and the rules above are the ones that you wrote. The proofs don't cover reading the file or setting up a run from it: matching names, choosing among rules that overlap, and working out shelf lives, levels, reserves, floors, sources and shipping times. [REVIEWS.md](REVIEWS.md) has a bug in return rules that overlap.
+- That the table and the rules above are the ones that you wrote. The proofs don't cover reading the file or setting up a run from it: matching names, choosing among rules that overlap, and working out shelf lives, levels, reserves, floors, sources and shipping times.
+- That returns alone never bring a unit back to a hospital that it has left. Circles are looked for as each policy is read, and a test follows every unit through generated rules that overlap (src/return_rules.tests).
 - Which level is in season, and which roads are closed on a day.
 - The random draws, and that a run plays each of its days with them, the same for every policy. That includes collecting as many units as were drawn.
 - That a day takes each of its steps, in order. For example, cover is judged after the deliveries and before the patients.

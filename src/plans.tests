@@ -92,14 +92,32 @@ pub fn Plan.draw() -> Plan {
       weekdays: List.filled_by(Sim.below(2) * Sim.below(4), _ => Sim.below(7)),
       closure_chance: [0.0, 0.1, 0.3][Sim.below(3)],
       closure_days: 1 + Sim.below(4),
-      shelves: List.filled_by(kind_count, _ => draw_shelf(site, hospital_count, max_sources)),
+      shelves: List.filled_by(kind_count, _ => draw_shelf(hospital_count, max_sources)),
     })
   }
 
-  Plan { kinds, sites }
+  var plan = Plan { kinds, sites }
+  for site in 1..=hospital_count {
+    for kind in 0..kind_count {
+      if plan.is_on_circle(site, kind) { plan.sites[site].shelves[kind].returns = none }
+    }
+  }
+
+  plan
 }
 
-fn draw_shelf(site: Int, hospital_count: Int, max_sources: Int) -> Shelf {
+// A scenario whose returns go in a circle is refused, as return_rules.tests checks.
+fn Plan.is_on_circle(self, site: Int, kind: Int) -> Bool {
+  var here = site
+  for _ in @sites {
+    here = @sites[here].shelves[kind].returns?.to else return false
+    if here == site { return true }
+  }
+
+  false
+}
+
+fn draw_shelf(hospital_count: Int, max_sources: Int) -> Shelf {
   to = 1 + Sim.below(hospital_count)
   returns = Return { to, days_left: Sim.below(9), shipping_days: maybe(Sim.below(3)) }
   sources = List.filled_by(Sim.below(max_sources + 1), _ => Source {
@@ -122,7 +140,7 @@ fn draw_shelf(site: Int, hospital_count: Int, max_sources: Int) -> Shelf {
       last_units: maybe(Sim.below(4)),
       until_days_left: maybe(Sim.below(7)),
     }),
-    returns: if to == site { none } else { returns },
+    returns,
     floor: if sources.is_empty() { 0 } else { Sim.below(5) },
     sources,
   }

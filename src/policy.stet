@@ -1,5 +1,6 @@
 // A policy's rules, worked out for each hospital and kind. Where rules overlap, the last one wins.
 import format
+import graph
 import json { Json }
 import time
 import ./bank { Site, center }
@@ -123,6 +124,8 @@ pub fn Policy.new(entry: PolicyEntry, network: Network) -> Policy {
     policy.add_return_rule("{place}, returns[{index}]", rule, network)
   }
 
+  for kind in 0..network.kinds.size { policy.check_no_circle("{place}, returns", kind, network) }
+
   for index, rule in entry.schedule {
     for site in hospitals_named("{place}, schedule[{index}]", rule.hospitals, network) {
       policy.sites[site].weekdays = rule.weekdays
@@ -185,13 +188,28 @@ fn Policy.add_return_rule(edit self, place: Str, rule: ReturnRule, network: Netw
   }
 
   for (site, kind) in rule.scope.value.shelves(place, network) {
-    if site == to { continue }
     by_way_of_center = network.sites[site].shipping_days + network.sites[to].shipping_days
-    @sites[site].shelves[kind].return_route = ReturnRoute {
+    route = ReturnRoute {
       to,
       days_left: rule.days_left,
       shipping_days: rule.shipping_days else by_way_of_center,
     }
+
+    // The rule replaces earlier ones even at the hospital that it sends to, which keeps its units.
+    @sites[site].shelves[kind].return_route = if site == to { none } else { route }
+  }
+}
+
+// Returns must never bring a unit back to a hospital that it has left.
+fn Policy.check_no_circle(self, place: Str, kind: Kind, network: Network) {
+  routes = graph.Graph.of(@sites, (edges, site) => {
+    if site.shelves[kind].return_route is some(route) { edges.add(route.to) }
+  })
+
+  _ = routes.reverse_toposort() catch circle {
+    names = circle.nodes.map(site => "\"{network.sites[site].name}\"")
+    stops = "from {names.join(" to ")} to {names[0]}"
+    fail Invalid { place, reason: "they lead {network.kinds[kind].label()} in a circle, {stops}" }
   }
 }
 

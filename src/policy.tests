@@ -1,4 +1,4 @@
-import ./samples { city, north, o_neg, sample, town }
+import ./samples { city, north, o_neg, o_pos, sample, town }
 
 // Returns the level of each kind, at each site.
 fn levels(rules: Str, day: Day = 0) -> List<List<Count>> {
@@ -101,6 +101,26 @@ test "a shelf that makes returns is sent the freshest units, unless its rule say
   ).policies[0].sites
   expect [city, town, north].map(site => sites[site].shelves[o_neg].send_on(0))
     == [:oldest, :oldest, :freshest]
+}
+
+test "a return rule without hospitals leaves no rule on the shelves that it sends to" {
+  stock = `"stock": [{"units": 2}]`
+  earlier = `{"hospitals": ["City"], "to": "Town", "days_left": 5}`
+  later = `{"types": ["O-"], "to": "City", "days_left": 3}`
+  shelves = sample("{stock}, \"returns\": [{earlier}, {later}]").policies[0].sites[city].shelves
+  expect shelves[o_neg] == sample(stock).policies[0].sites[city].shelves[o_neg]
+  expect shelves[o_pos].return_route?.to == town
+}
+
+test "a circle is refused, even if no unit could make its trips in date" {
+  rules = `
+    "stock": [],
+    "returns": [
+      {"to": "North", "days_left": 0},
+      {"hospitals": ["North"], "product": "platelets", "to": "Town", "days_left": 0}
+    ]
+    `
+  expect mistake(rules).starts_with(`policy "trial", returns: they lead platelets any in a circle`)
 }
 
 test "units are returned to another hospital" {
