@@ -187,6 +187,14 @@ test "return rules that lead a type in a circle exit with 2" with scenarios {
   })
 }
 
+test "units that have to last until the next truck give the owner's outputs" with scenarios {
+  (command, output_file) = each(
+    ("trace next_truck.json --policy p --seed 3", "next_truck.txt"),
+    ("compare truck_policies.json --runs 1 --seed 4294967295 --csv", "truck_policies.txt"),
+  )
+  with_tool(() => check_golden(command, output_file))
+}
+
 test "a trace is of the same run that compare counts" with scenarios {
   with_tool(() => {
     rows = run_command("trace plan.json --policy trial --seed 5").stdout.lines().map(row => "{row}")
