@@ -185,7 +185,10 @@ fn Model.expected(self, site: Int, kind: Int, days_left: Int) -> Int {
 fn Model.offer(self, site: Int, kind: Int) -> Unit? {
   level = @plan.level(site, kind, @today)
   returns = @plan.sites[site].shelves[kind].returns
-  days_left = max(level.min_days_left, returns.map(rule => rule.days_left + 1) else 0)
+  var next_truck = @today + 1
+  while not @plan.is_scheduled(site, next_truck) { next_truck += 1 }
+  min_days_left = level.min_days_left else (next_truck - @today - 1)
+  days_left = max(min_days_left, returns.map(rule => rule.days_left + 1) else 0)
   if @expected(site, kind, days_left) >= level.units { return none }
 
   arrival = @today + @plan.sites[site].shipping_days

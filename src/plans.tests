@@ -15,7 +15,7 @@ const weekday_names: List<Text> = ["thu", "fri", "sat", "sun", "mon", "tue", "we
 pub data BloodType { shelf_life_days: Int, collected_per_day: Int, accepts: List<Int> }
 
 // The season is a first and a last day, and runs over the new year if the last is earlier.
-pub data Level { season: (Int, Int)?, units: Int, min_days_left: Int, sends_freshest: Bool? }
+pub data Level { season: (Int, Int)?, units: Int, min_days_left: Int?, sends_freshest: Bool? }
 
 pub data Reserve { last_units: Int?, until_days_left: Int? }
 
@@ -45,7 +45,7 @@ pub data Site {
 pub data Plan { kinds: List<BloodType>, sites: List<Site> }
 
 pub fn Plan.level(self, site: Int, kind: Int, day: Int) -> Level {
-  var current = Level { season: none, units: 0, min_days_left: 0, sends_freshest: none }
+  var current = Level { season: none, units: 0, min_days_left: none, sends_freshest: none }
   for level in @sites[site].shelves[kind].levels {
     (first, last) = level.season else (0, 364)
     if (day - first).floor_mod(365) <= (last - first).floor_mod(365) { current = level }
@@ -133,7 +133,7 @@ fn draw_shelf(hospital_count: Int, max_sources: Int) -> Shelf {
     levels: List.filled_by(Sim.below(4), _ => Level {
       season: maybe((Sim.below(day_count), Sim.below(day_count))),
       units: Sim.below(7),
-      min_days_left: Sim.below(7),
+      min_days_left: maybe(Sim.below(7)),
       sends_freshest: maybe(Sim.below(2) == 1),
     }),
     reserves: List.filled_by(Sim.below(3), _ => Reserve {
@@ -219,7 +219,8 @@ fn Plan.rules(self, members: fn(Shelf) -> List<Text>) -> Text {
 }
 
 fn Level.members(self) -> Text {
-  var members = ", 'units': {@units}, 'min_days_left': {@min_days_left}"
+  var members = ", 'units': {@units}"
+  if @min_days_left is some(days) { members += ", 'min_days_left': {days}" }
   if @sends_freshest is some(is_freshest) {
     members += if is_freshest { ", 'send': 'freshest'" } else { ", 'send': 'oldest'" }
   }

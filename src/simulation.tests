@@ -1,3 +1,4 @@
+import sim
 import ./samples { city, north, o_neg, o_pos, sample, sample_text, town }
 
 fn day(
@@ -175,6 +176,37 @@ test "shipments keep to their weekdays, and one that's missed goes when the road
     == ["", "sent 0", "got 0", "", "", "sent 1"]
   expect diary(rules, town, [one, day(closed: [town]), day(closed: [town]), day(), one])
     == ["", "", "", "sent 0", "got 0"]
+}
+
+// Day 0 is a Thursday.
+const weekday_names: List<Text> = ["thu", "fri", "sat", "sun", "mon", "tue", "wed"]
+
+type Level = Int where 1 <= it <= 5
+
+test "with plenty of blood, only patients take a shelf below its level between trucks" (
+  level: Level,
+) {
+  site = sim.one_of([city, town, north])
+  weekdays = List.filled_by(1 + Sim.below(4), _ => Sim.below(7))
+  send = sim.one_of(["", ", 'send': 'oldest'", ", 'send': 'freshest'"])
+  names = weekdays.map(weekday => "'{weekday_names[weekday]}'").join(", ")
+  rules = "'stock': [\{'units': {level}{send}}], 'schedule': [\{'weekdays': [{names}]}]"
+  scenario = sample(rules.replace("'", "\""))
+  shipping_days = scenario.network.sites[site].shipping_days
+
+  var simulation = Simulation(scenario.network, scenario.policies[0], 0), needs = List<Int>()
+  for today in 0..40 {
+    needs.push(Sim.below(2))
+    patient = Patient { site, kind: o_neg, units: needs[today] }
+    _ = simulation.play_day(day([3 * level, 0, 0], [patient]))
+
+    // The last truck to arrive left on this day, so it couldn't allow for any later patient.
+    left_on = List
+        .filled_by(today + 1, past => past)
+        .last_where(past => weekdays.has(past % 7) and past + shipping_days <= today)
+      else continue
+    expect simulation.bank.stocks[site].shelves[o_neg].size + needs[left_on..].sum() >= level
+  }
 }
 
 // North's unit 0 is due to go back on day 4, a Monday, and North's next trip is on day 7. Returns
