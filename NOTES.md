@@ -28,6 +28,7 @@
 - The center never sends a unit that would expire before it's due, and never fills an order with another type.
 - Units that are on their way count toward a level, if they're due no later than today's shipment would be.
 - When the center is short, it deals units one at a time to the shelf that's emptiest for its level. A tie goes to the farthest hospital, and then to the one that's listed first.
+- For the default `min_days_left`, a made-up trip counts from the day that it leaves, and closures aren't foreseen. A return rule can ask for fresher units than either that or a given one.
 - If the center has nothing as fresh as a rule asks, it fills any gap on the shelf with its freshest units.
 - A shelf above its level, as when a season ends, keeps its units until they're used, returned, lent or expired.
 - Returns go oldest first, and leave the larger of the shelf's level and floor. Units that couldn't arrive in date stay behind, and don't count as cover for those that go.

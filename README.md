@@ -14,25 +14,25 @@ Scarce types: red cells O-.
 
                             lean     deep  save O-   rotate   weekly
 Units needed             13035.9  13035.9  13035.9  13035.9  13035.9
-Units short                178.9     94.6    103.6     83.5    103.6
-  in the worst run           266      166      168      161      183
-Patients short             117.8     58.2     69.2     51.5     65.4
-Hospital days uncovered    174.1     45.0     69.5     36.9     97.5
-Units expired             1133.1   1038.5   1046.1   1035.6   1055.9
+Units short                178.9     94.6    103.6     83.5     99.4
+  in the worst run           266      166      168      161      175
+Patients short             117.8     58.2     69.2     51.5     62.3
+Hospital days uncovered    174.1     45.0     69.5     36.9     93.8
+Units expired             1133.1   1038.5   1046.1   1035.6   1053.8
   at the center             36.5      0.4      0.4      0.4      0.4
-Shipments                  992.8   1009.8   1010.0   1172.8    718.1
-Units returned               0.0      0.0      0.0    204.2    174.2
-Substitutes issued         326.5    148.3    120.5    145.9    166.3
-Scarce units issued       1067.9   1023.6   1015.8   1041.8   1033.3
-  as substitutes           126.4     71.4     45.1     79.4     80.7
-Scarce units expired        10.8     59.6     66.0     40.4     49.1
+Shipments                  992.8   1009.8   1010.0   1172.8    717.1
+Units returned               0.0      0.0      0.0    204.2    174.3
+Substitutes issued         326.5    148.3    120.5    145.9    157.9
+Scarce units issued       1067.9   1023.6   1015.8   1041.8   1032.5
+  as substitutes           126.4     71.4     45.1     79.4     78.1
+Scarce units expired        10.8     59.6     66.0     40.4     49.7
 
-On hand at the start      1186.9   1145.9   1149.9   1174.6   1179.7
+On hand at the start      1186.9   1145.9   1149.9   1174.6   1176.8
 + collected              14004.3  14004.3  14004.3  14004.3  14004.3
-- issued                 12857.0  12941.3  12932.3  12952.4  12932.3
-- discarded               1133.1   1038.5   1046.1   1035.6   1055.9
-= stocked at the end      1194.5   1163.4   1168.7   1181.9   1172.9
-  and traveling              6.6      7.1      7.2      9.0     23.0
+- issued                 12857.0  12941.3  12932.3  12952.4  12936.5
+- discarded               1133.1   1038.5   1046.1   1035.6   1053.8
+= stocked at the end      1194.5   1163.4   1168.7   1181.9   1162.9
+  and traveling              6.6      7.1      7.2      9.0     27.9
 ```
 
 The example's numbers are invented, and its substitution table isn't clinical advice.
@@ -74,7 +74,7 @@ A `stock`, `reserve`, `returns` or `urgent` rule can be limited by `hospitals`, 
 
 | Rule | What it does |
 |-|-|
-| `stock` | Keeps each shelf, which is one type at one hospital, at the larger of `units` = 0 and `days_of_demand` = 0, rounded up. With `season`?, it only applies to what's sent then, so begin it in time to get ahead of a closure. Only units that will have `min_days_left` = 0 when a shipment arrives count toward the level. `send` is `"oldest"` or `"freshest"`, and by default is freshest only for a shelf that makes returns. A shelf with no rule isn't stocked. |
+| `stock` | Keeps each shelf, which is one type at one hospital, at the larger of `units` = 0 and `days_of_demand` = 0, rounded up. With `season`?, it only applies to what's sent then, so begin it in time to get ahead of a closure. Only units that will have `min_days_left`? when a shipment arrives count toward the level. By default they have to last until the next truck: it's the days from today to the hospital's next scheduled weekday, less one. That's 0 for daily trucks and 6 for weekly ones, and with Mondays and Thursdays it's 2 on Monday and 3 on Thursday. `send` is `"oldest"` or `"freshest"`, and by default is freshest only for a shelf that makes returns. A shelf with no rule isn't stocked. |
 | `reserve` | Holds each shelf, or only its freshest `last_units`?, for patients of its own type. A unit with `until_days_left`? or fewer is never held. `"reserve": [{}]` turns substitution off. With no rule, the whole table is used. See [Holding the last few units](#holding-the-last-few-units). |
 | `returns` | Sends units with `days_left` or fewer `to` another hospital, as long as the shelf keeps the larger of that day's level and its floor. The center doesn't count units that old toward the level, so it sends fresher ones to relieve them. The trip takes `shipping_days` = the two hospitals' shipping days together. A rule without `hospitals` also replaces earlier ones at the hospital that it sends to, where the shelves that it covers then have no return rule. The rules that are left may form a chain, but are refused if they lead any one type in a circle. |
 | `schedule` | Ships to `hospitals` = all, and sends their returns, only on `weekdays`, such as `["mon", "thu"]`. With no rule, that's every day. A trip that a closure stops is made as soon as the roads at both ends are open. |
@@ -120,28 +120,28 @@ Scarce types: red cells O-.
 
                            lean    deep  urgent
 Units needed             2114.3  2114.3  2114.3
-Units short                 9.3     4.6     2.3
-  in the worst run           22      27      15
-Patients short              5.7     3.0     1.5
-Hospital days uncovered    43.1     9.1     2.2
-Units expired             224.0   217.7   211.5
+Units short                 7.5     6.5     2.2
+  in the worst run           20      28      15
+Patients short              4.6     4.2     1.4
+Hospital days uncovered    31.1    10.5     1.4
+Units expired             221.6   222.4   211.4
   at the center             0.0     0.0     0.0
-Shipments                 612.9   594.8   723.8
-  urgent by road            0.0     0.0    66.3
-  flights                   0.0     0.0    16.5
-Urgent units                0.0     0.0   100.0
+Shipments                 615.9   591.3   698.4
+  urgent by road            0.0     0.0    48.8
+  flights                   0.0     0.0    14.9
+Urgent units                0.0     0.0    77.6
 Units returned              0.0     0.0     0.0
-Substitutes issued         23.4     5.5    10.3
-Scarce units issued       338.3   320.1   327.0
-  as substitutes           23.4     5.5    10.3
-Scarce units expired      131.4   150.9   142.5
+Substitutes issued         22.8     5.5     9.1
+Scarce units issued       338.1   318.6   325.7
+  as substitutes           22.8     5.5     9.1
+Scarce units expired      131.9   152.7   143.9
 
-On hand at the start      189.5   148.6   174.1
+On hand at the start      188.3   142.6   174.1
 + collected              2366.8  2366.8  2366.8
-- issued                 2105.0  2109.8  2112.1
-- discarded               224.0   217.7   211.5
-= stocked at the end      219.4   179.3   208.6
-  and traveling             7.9     8.7     8.8
+- issued                 2106.9  2107.9  2112.1
+- discarded               221.6   222.4   211.4
+= stocked at the end      218.3   170.2   208.8
+  and traveling             8.4     8.9     8.6
 ```
 
 Types are taken in the scenario's order. For each, hospitals take turns, farthest from the center first and then as listed, until a whole round sends nothing. On its turn a hospital gets one unit of that very type: the freshest at its first source that passes these five tests. The *due day* is today plus that source's `shipping_days`.

@@ -93,12 +93,11 @@ fn open_orders(bank: Bank, network: Network, policy: Policy, kind: Kind) -> List
   for site, facility in network.sites {
     shelf = bank.stocks[site].shelves[kind]
     plan = policy.sites[site].shelves[kind]
-    target = plan.target_on(bank.today)
     arrival = bank.today + facility.shipping_days
-    fresh_until = arrival + target.min_days_left
+    fresh_until = arrival + policy.sites[site].min_days_left_on(kind, bank.today)
     orders.push(Order {
       site,
-      level: target.units,
+      level: plan.target_on(bank.today).units,
       send: plan.send_on(bank.today),
       arrival,
       fresh_until,

@@ -29,7 +29,7 @@ pub data StockRule is Json {
   season: Season = all_year,
   units: Count = 0,
   days_of_demand: Count = 0,
-  min_days_left: Count = 0,
+  min_days_left: Count? = none,
   send: Send? = none,
 }
 
@@ -69,12 +69,12 @@ pub data SourceEntry is Json {
 }
 
 // The level that the center keeps a hospital's shelf at. Only the units that have `min_days_left`
-// count toward it.
+// count toward it. That and `send` are none if the rule doesn't say.
 pub data Target {
   season: Season = all_year,
   units: Count,
-  min_days_left: Size = 0,
-  send: Send? = none,  // None if the rule doesn't say.
+  min_days_left: Size? = none,
+  send: Send? = none,
 }
 
 // Where a hospital sends its spare units once they have `days_left` or fewer.
@@ -93,7 +93,7 @@ pub data ShelfPlan {
 pub data SitePlan {
   shelves: List<ShelfPlan>,  // For each kind.
   reserves: List<Reserve>,   // For each kind.
-  weekdays: List<Weekday>,   // When shipments set out for the site, and returns leave it.
+  weekdays: Weekdays,        // When shipments set out for the site, and returns leave it.
 }
 
 pub data Policy { name: Text, sites: List<SitePlan>, has_urgent_rules: Bool }
@@ -139,17 +139,39 @@ pub fn Policy.new(entry: PolicyEntry, network: Network) -> Policy {
   policy
 }
 
-pub fn SitePlan.is_scheduled_on(self, day: Day) -> Bool {
-  @weekdays.has(Weekday.all[time.Date.from_day_number(day).weekday() - 1])
+pub fn SitePlan.is_scheduled_on(self, day: Day) -> Bool { @weekdays.has(weekday_of(day)) }
+
+// The days that a unit must have left when this day's shipment is due, to count toward the level.
+pub fn SitePlan.min_days_left_on(self, kind: Kind, day: Day) -> Size {
+  shelf = @shelves[kind]
+
+  // Unless the rule says otherwise, it has to last until the eve of the next shipment.
+  days_left = shelf.target_on(day).min_days_left else (@days_to_next_trip(weekday_of(day)) - 1)
+
+  // A unit that's old enough to return doesn't count, so that a fresher one is sent to relieve it.
+  route = shelf.return_route else return days_left
+  max(days_left, route.days_left + 1)
 }
+
+// This goes by the schedule alone, since closures aren't foreseen.
+fn SitePlan.days_to_next_trip(self, today: Weekday) -> Int {
+  claim 1 <= result <= 7 and @weekdays.has(today.after(result))
+  claim every days in 1..result { not @weekdays.has(today.after(days)) }
+
+  for days in 1..7 {
+    if @weekdays.has(today.after(days)) { return days }
+  }
+
+  7
+}
+
+fn weekday_of(day: Day) -> Weekday { Weekday.all[time.Date.from_day_number(day).weekday() - 1] }
+
+fn Weekday.after(self, days: Size) -> Weekday { Weekday.all[(Int(self) + days) % 7] }
 
 // A shelf that no rule covers on this day isn't stocked.
 pub fn ShelfPlan.target_on(self, day: Day) -> Target {
-  target = @targets.last_where(target => target.season.has(day)) else Target { units: 0 }
-
-  // A unit that's old enough to return doesn't count, so that a fresher one is sent to relieve it.
-  route = @return_route else return target
-  Target { ..target, min_days_left: max(target.min_days_left, route.days_left + 1) }
+  @targets.last_where(target => target.season.has(day)) else Target { units: 0 }
 }
 
 // The oldest units would come straight back from a shelf that makes returns.

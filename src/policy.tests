@@ -37,6 +37,36 @@ test "the last rule that's in season wins" {
   expect [0, 1, 2, 3].map(day => levels(rules, day)[north][o_neg]) == [5, 2, 2, 5]
 }
 
+// Returns what North's O- needs on each day of a week, from a Thursday.
+fn days_left_for(rules: Str) -> List<Size> {
+  plan = sample(rules).policies[0].sites[north]
+  List.filled_by(7, day => plan.min_days_left_on(o_neg, day))
+}
+
+const twice_a_week = `"schedule": [{"weekdays": ["thu", "mon"]}]`
+
+test "by default, a unit has to last until the eve of the next truck" {
+  expect days_left_for(`"stock": [{}]`) == [0; 7]
+  expect days_left_for(`"stock": [{}], "schedule": [{"weekdays": ["thu"]}]`)
+    == [6, 5, 4, 3, 2, 1, 0]
+  expect days_left_for(`"stock": [{}], ` + twice_a_week) == [3, 2, 1, 0, 2, 1, 0]
+}
+
+test "a given min_days_left ignores the schedule, and a return rule can ask for more than either" {
+  expect days_left_for(`"stock": [{"min_days_left": 0}], ` + twice_a_week) == [0; 7]
+  expect days_left_for(`"stock": [{"min_days_left": 5}, {}], ` + twice_a_week)[0] == 3
+
+  returns = twice_a_week + `, "returns": [{"to": "City", "days_left": 1}]`
+  expect days_left_for(`"stock": [{}], ` + returns) == [3, 2, 2, 2, 2, 2, 2]
+  expect days_left_for(`"stock": [{"min_days_left": 1}], ` + returns) == [2; 7]
+}
+
+test "the next truck may be past the end of the calendar" {
+  friday = (time.Date.read("9999-12-31") else panic("that's a date")).day_number()
+  plan = sample(`"stock": [{}], ` + twice_a_week).policies[0].sites[north]
+  expect plan.min_days_left_on(o_neg, friday) == 2
+}
+
 test "a stock rule with a mistake is refused" {
   expect mistake(`"stock": [{}, {"hospitals": ["South"]}]`)
     == `policy "trial", stock[1]: there's no hospital "South"`
