@@ -250,6 +250,15 @@ test "an unknown source, or a floor without any, exits with 2" with scenarios {
   })
 }
 
+test "a certain closure that would begin again within its season exits with 2" with scenarios {
+  with_tool(() => {
+    closure = `"season": {"from": "01-10", "to": "01-31"}, "days": 21`
+    expect complaint(`"chance_per_day": 0.1, "days": 3`, closure)
+      == "bloodplan: bad.json: closures[0]: with a chance of 1, it would close the road again "
+        + "after 21 days, in a season of 22; leave out \"days\" to close the road for the season\n"
+  })
+}
+
 test "a bad last_units exits with 2" with scenarios {
   with_tool(() => {
     expect complaint(`"stock"`, `"reserve": [{"last_units": -1}], "stock"`)
