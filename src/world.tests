@@ -1,3 +1,6 @@
+import sim
+import time
+import ./input { Invalid }
 import ./issuing { Compatibility }
 import ./network { BloodType, Demand, Facility }
 import ./season { MonthDay }
@@ -52,6 +55,36 @@ test "a closure that begins in its season lasts its full length" {
   drawn =
     days(8, 1, [Closure { sites: [1], season: in_january(2, 3), chance_per_day: 1.0, days: 4 }])
   expect road(drawn, 1) == ".####..."
+}
+
+type DayOfYear = Int where 0 <= it < 366
+
+fn month_day(day: Day) -> MonthDay {
+  date = time.Date.from_day_number(day)
+  MonthDay { month: date.month, day: date.day }
+}
+
+test "a certain closure is accepted just if it shuts the road for as long as was written" (
+  start: DayOfYear,
+  days_after_start: DayOfYear,
+) {
+  // Whichever of these days the season begins on, the year from then has 02-29.
+  first = (time.Date.read("2027-03-01") else panic("that's a date")).day_number() + start
+  length = days_after_start + 1
+  days = sim.one_of([1, 2, max(length - 1, 1), length, length + 1, 1 + Sim.below(400)])
+  season = Season { from: month_day(first), to: month_day(first + days_after_start) }
+
+  network = three_hospitals()
+  closures = [Closure { sites: [1], season, chance_per_day: 1.0, days }]
+  var world = World(network, closures, 1)
+  closed_days = List.filled_by(366, day => world.draw(first + day)).count(day => day.is_closed[1])
+
+  entry = ClosureEntry { hospitals: ["a"], season, days }
+  if closed_days == if days == 1 { length } else { min(days, 366) } {
+    expect Closure("here", entry, network) == closures[0]
+  } else {
+    expect Closure("here", entry, network) fails Invalid { place: "here", .. }
+  }
 }
 
 test "closures that overlap each run their own course" {
