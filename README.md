@@ -61,7 +61,7 @@ Start from [examples/manitoba.json](examples/manitoba.json). A field that's show
 | A type | `name`, `collected_per_day`, `patient_share` = 0, and `accepts` = none. `accepts` is your table: the other types that a patient of this type may be given. Nothing is built in or inferred. |
 | A hospital | `name`, `shipping_days` from the center, and a list of `demand`. |
 | A demand | `product`, `patients_per_day`, `units_per_patient` = 1, and `type`?. Without a type, patients are divided in proportion to `patient_share`. |
-| A closure | `hospitals`, `season` = all year, `chance_per_day` = 1, and `days` = 1. On each open day in season, the road closes by that chance, for that many days. So with just a season, it's closed throughout. |
+| A closure | `hospitals`, `season` = all year, `chance_per_day` = 1, and `days` = 1. On each open day in season, the road closes by that chance, for that many days. So with just a season, it's closed throughout. One with a chance of 1 is refused if `days` is above 1 but fewer than its season has, since it would begin again. That counts 02-29, and no season as 366 days. |
 | A season | `from` and `to`, such as `"12-01"` and `"03-31"`, both included, every year. |
 | A policy | `name`, and lists of rules: `stock`, `reserve`?, `returns`?, `schedule`? and `urgent`?. |
 | An urgent rule's source | `from` (a hospital or `"center"`), `shipping_days`, `by_air` = false, and `keep` = 0. |

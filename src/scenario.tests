@@ -33,6 +33,17 @@ test "numbers are checked as they're read" {
   }
 }
 
+test "a closure with no season is refused if it's certain, and lasts 2 to 365 days" {
+  storm = `"chance_per_day": 0.1, "days": 3`
+  expect changed(storm, each(`"days": 2`, `"chance_per_day": 1, "days": 365`)) fails Invalid {
+    place: "closures[0]",
+    ..,
+  }
+
+  accepted = each(`"days": 1`, `"days": 366`, `"chance_per_day": 0.999, "days": 2`)
+  expect changed(storm, accepted).closures.size == 1
+}
+
 test "a closure names hospitals, and each policy has its own name" {
   expect changed(`["North"]`, `["South"]`) fails Invalid { place: "closures[0]", .. }
   expect sample(`"stock": []}, {"name": "trial", "stock": []`) fails Invalid {

@@ -3,6 +3,8 @@ import json { Json }
 import time
 import ./stock { Day }
 
+const leap_year = 2000  // It has every day that a season can name.
+
 pub data MonthDay { month: Int, day: Int }
 
 pub MonthDay is Shown {
@@ -13,7 +15,7 @@ pub MonthDay is FromText {
   misfit = "must be a month and a day, such as 12-01"
 
   fn read(text: Str) -> MonthDay? {
-    date = try time.Date.read("2000-{text}")  // A leap year, so that 02-29 is accepted.
+    date = try time.Date.read("{leap_year}-{text}")
     MonthDay { month: date.month, day: date.day }
   }
 }
@@ -32,4 +34,14 @@ pub fn Season.has(self, day: Day) -> Bool {
   from = (@from.month, @from.day)
   to = (@to.month, @to.day)
   if from <= to { from <= now and now <= to } else { from <= now or now <= to }
+}
+
+// The number of days that it has, counting 02-29.
+pub fn Season.length(self) -> Int {
+  (@to.day_of_leap_year() - @from.day_of_leap_year()).floor_mod(366) + 1
+}
+
+fn MonthDay.day_of_leap_year(self) -> Int {
+  date = time.Date.of(leap_year, @month, @day) else panic("it was read as a date in that year")
+  date.day_of_year()
 }

@@ -3,7 +3,7 @@
 import json { Json }
 import random
 import ./bank { Site }
-import ./input { Name, PositiveCount }
+import ./input { Invalid, Name, PositiveCount }
 import ./network { Network }
 import ./season { Season, all_year }
 import ./stock { Day, Kind }
@@ -21,6 +21,15 @@ pub data ClosureEntry is Json {
 pub data Closure { sites: List<Site>, season: Season, chance_per_day: F64, days: Size }
 
 pub fn Closure.new(place: Str, entry: ClosureEntry, network: Network) -> Closure {
+  season_days = entry.season.length()
+  if entry.chance_per_day == 1.0 and 1 < entry.days < season_days {
+    fail Invalid {
+      place,
+      reason: "with a chance of 1, it would close the road again after {entry.days} days, "
+        + "in a season of {season_days}; leave out \"days\" to close the road for the season",
+    }
+  }
+
   Closure {
     sites: entry.hospitals.map(name => network.hospital_named(place, name)),
     season: entry.season,

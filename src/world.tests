@@ -1,6 +1,5 @@
 import sim
 import time
-import ./input { Invalid }
 import ./issuing { Compatibility }
 import ./network { BloodType, Demand, Facility }
 import ./season { MonthDay }
