@@ -195,6 +195,11 @@ test "units that have to last until the next truck give the owner's outputs" wit
   with_tool(() => check_golden(command, output_file))
 }
 
+test "the default scarce types give the owner's output" with scenarios {
+  command = "compare scarce_types.json --runs 1 --seed 1 --by-site"
+  with_tool(() => check_golden(command, "scarce_types.txt"))
+}
+
 test "a trace is of the same run that compare counts" with scenarios {
   with_tool(() => {
     rows = run_command("trace plan.json --policy trial --seed 5").stdout.lines().map(row => "{row}")

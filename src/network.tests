@@ -49,7 +49,9 @@ test "demand is divided by the shares of patients, unless it names a type" {
 
 test "the scarce types are those that are named, or else the least supplied" {
   expect scarce(sample()) == ["red O-"]
-  expect scarce(sample(`"collected_per_day": 6`, `"collected_per_day": 2`)) == ["red O+", "red O-"]
+  expect scarce(sample(`"collected_per_day": 6`, `"collected_per_day": 2`)) == ["red O-"]
+  expect scarce(sample(`"collected_per_day": 6`, `"collected_per_day": 1.9`)) == ["red O+"]
+  expect scarce(sample(`"collected_per_day": 1,`, `"collected_per_day": 0,`)) == ["red O+"]
   expect scarce(sample("42,", `42, "scarce": ["O+"],`)) == ["red O+"]
   expect scarce(sample("42,", `42, "scarce": [],`)).is_empty()
 }
