@@ -56,6 +56,47 @@ test "the scarce types are those that are named, or else the least supplied" {
   expect scarce(sample("42,", `42, "scarce": [],`)).is_empty()
 }
 
+// A type's daily rates, in tenths of a unit. Those aren't exact in binary, but here they are.
+type Tenths = Int where 0 <= it <= 6
+data Rates { collected: Tenths, needed: Tenths }
+type Product = List<Rates> where 1 <= it.size <= 8
+
+fn Rates.is_in_use(self) -> Bool { @collected > 0 and @needed > 0 }
+
+fn Rates.is_scarcer_than(self, other: Rates) -> Bool {
+  (@collected * other.needed, @collected) < (other.collected * @needed, other.collected)
+}
+
+// Products and types are named by their positions.
+fn network_of(products: [Product]) -> Network {
+  var entries = List<ProductEntry>(), demand = List<DemandEntry>()
+  for index, product in products {
+    var types = List<TypeEntry>()
+    for at, rates in product {
+      types.push(TypeEntry { name: "{at}", collected_per_day: F64(rates.collected) / 10.0 })
+      patients_per_day = F64(rates.needed) / 10.0
+      demand.push(DemandEntry { product: "{index}", blood_type: "{at}", patients_per_day })
+    }
+
+    entries.push(ProductEntry { name: "{index}", shelf_life_days: 42, types })
+  }
+
+  Network(entries, [HospitalEntry { name: "City", shipping_days: 0, demand }])
+}
+
+test "a type is scarce by default if it's collected and needed, and no such type is scarcer" (
+  first: Product,
+  second: Product,
+) {
+  expected = [first, second].flat_map(
+    product => product.map(
+      rates => rates.is_in_use()
+        and not product.any(other => other.is_in_use() and other.is_scarcer_than(rates))
+    )
+  )
+  expect network_of([first, second]).kinds.map(kind => kind.is_scarce) == expected
+}
+
 test "names that are unknown or repeated are refused" {
   expect mistake(`["O-"]`, `["0-"]`) == `product "red": "red" has no type "0-"`
   expect mistake(`"name": "O-"`, `"name": "O+"`) == `product "red": "O+" is listed twice`
