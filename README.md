@@ -57,7 +57,7 @@ Start from [examples/manitoba.json](examples/manitoba.json). A field that's show
 | Part | Fields |
 |-|-|
 | The file | `start` (a date), `days`, `products`, `hospitals`, `policies`, `closures` = none, and `warm_up_days` = 365, or the longest shelf life if that's more. The warm-up begins with empty shelves, ends at `start`, and isn't counted. |
-| A product | `name`, `shelf_life_days`, `types`, and `scarce`, a list of its types = those with the least collected for what's needed. |
+| A product | `name`, `shelf_life_days`, `types`, and `scarce`, a list of its types. By default, that takes those with the least collected for what's needed, and of those, keeps the ones with the lowest `collected_per_day`. It considers only types that are both collected and needed, so there may be none. |
 | A type | `name`, `collected_per_day`, `patient_share` = 0, and `accepts` = none. `accepts` is your table: the other types that a patient of this type may be given. Nothing is built in or inferred. |
 | A hospital | `name`, `shipping_days` from the center, and a list of `demand`. |
 | A demand | `product`, `patients_per_day`, `units_per_patient` = 1, and `type`?. Without a type, patients are divided in proportion to `patient_share`. |

@@ -162,19 +162,22 @@ fn Network.mark_scarce(edit self, product: ProductEntry) {
   for kind in scarce { @kinds[kind].is_scarce = true }
 }
 
-// The product's type with the least collected for each unit that's needed, and any that tie with
-// it.
+// Of the product's types that are both collected and needed, takes those with the least collected
+// for each unit that's needed, and of those, the ones that are collected least.
 fn Network.least_supplied(self, product: Str) -> List<Kind> {
   var supplies = List<(Kind, F64)>()
   for kind, blood_type in @kinds {
     needed = @sites.sum(site => site.units_per_day(kind))
-    if blood_type.product == product and needed > 0.0 {
+    if blood_type.product == product and blood_type.collected_per_day > 0.0 and needed > 0.0 {
       supplies.push((kind, blood_type.collected_per_day / needed))
     }
   }
 
   (_, least) = supplies.min_by(((_, supply)) => supply) else return []
-  supplies
+  tied = supplies
     .filter(((_, supply)) => supply <= least * (1.0 + rounding_error))
     .map(((kind, _)) => kind)
+  tied.filter(
+    kind => tied.all(other => @kinds[kind].collected_per_day <= @kinds[other].collected_per_day)
+  )
 }
