@@ -210,6 +210,18 @@ test "a trace is of the same run that compare counts" with scenarios {
   })
 }
 
+test "a comparison may end on the last seed that trace takes, and not after it" with scenarios {
+  (first, runs) = each((4_294_967_295, 1), (4_294_967_276, 20))
+  with_tool(() => {
+    rows = run_command("compare plan.json --seed {first} --runs {runs} --csv").stdout
+    expect rows.lines()[runs].starts_with("trial,4294967295,")
+    expect run_command("trace plan.json --policy trial --seed 4294967295").exit_code == 0
+
+    result = run_command("compare plan.json --seed {first} --runs {runs + 1} --csv")
+    expect result.exit_code == 2 and result.stdout.is_empty() and result.stderr.contains("--seed")
+  })
+}
+
 test "a trace can follow one unit, from the warm-up on" with scenarios {
   with_tool(() => {
     rows = run_command("trace plan.json --policy bare --unit 0").stdout
