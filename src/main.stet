@@ -10,6 +10,7 @@ import ./outcome
 import ./report { Trial }
 import ./scenario { Scenario }
 import ./simulation
+import ./world { Seed }
 
 // Simulates blood units between a center and its hospitals, to compare policies.
 type Command =
@@ -17,7 +18,7 @@ type Command =
   | trace(scenario: cli.File, Trace)      // print all that happens in one run, as CSV
 
 data Compare {
-  seed: u32 = 1,             // the first run's seed
+  seed: Seed = 1,            // the first run's seed
   runs: PositiveCount = 20,  // how many seeds to try each policy on
   by_site: Bool,             // add a table of the center and the hospitals
   by_type: Bool,             // add a table of the blood types
@@ -25,9 +26,9 @@ data Compare {
 } where not (csv and (by_site or by_type)), "--csv can't be used with --by-site or --by-type"
 
 data Trace {
-  policy: Text,   // the policy to run
-  seed: u32 = 1,  // the run's seed
-  unit: u32?,     // follow only the unit with this number
+  policy: Text,    // the policy to run
+  seed: Seed = 1,  // the run's seed
+  unit: u32?,      // follow only the unit with this number
 }
 
 Command is cli.Cli
@@ -77,7 +78,7 @@ fn describe(error: json.Error, source: [u8]) -> Text {
 }
 
 fn compare(scenario: Scenario, options: Compare) {
-  seeds = List.filled_by(options.runs, index => Int(options.seed) + index)
+  seeds = options.seeds()
   trials = scenario.policies.map(policy => Trial {
     policy: policy.name,
     runs: cores.map(seeds, seed => outcome.simulate_outcome(scenario, policy, seed)),
@@ -89,6 +90,13 @@ fn compare(scenario: Scenario, options: Compare) {
     if options.by_site { add("\n{report.by_site(scenario, trials)}") }
     if options.by_type { add("\n{report.by_type(scenario, trials)}") }
   })
+}
+
+fn Compare.seeds(self) -> List<Seed> {
+  claim never panics
+  claim result.size == @runs and every index, seed in result { seed == @seed + index }
+
+  List.filled_by(@runs, index => Seed(@seed + index))
 }
 
 fn print_history(scenario: Scenario, options: Trace) {

@@ -5,6 +5,7 @@ import ./policy { Policy }
 import ./scenario { Scenario }
 import ./simulation { Event }
 import ./stock { Kind }
+import ./world { Seed }
 
 // These count units, unless their names say otherwise.
 pub type Measure =
@@ -39,14 +40,14 @@ pub data Census { stocked: Int = 0, traveling: Int = 0 }
 
 // By kind, a need or a shortage counts for the patient's type, and the rest for the unit's.
 pub data Outcome {
-  seed: Int,
+  seed: Seed,
   by_site: List<Counts>,
   by_kind: List<Counts>,
   opening: Census = Census {},  // As the warm-up ended.
   closing: Census = Census {},
 }
 
-pub fn simulate_outcome(scenario: Scenario, policy: Policy, seed: Int) -> Outcome {
+pub fn simulate_outcome(scenario: Scenario, policy: Policy, seed: Seed) -> Outcome {
   var outcome = Outcome(scenario.network, seed)
   simulation.run(scenario, policy, seed, (bank, events) => {
     if bank.today >= scenario.first_day { outcome.add_day(scenario.network, events) }
@@ -59,7 +60,7 @@ pub fn simulate_outcome(scenario: Scenario, policy: Policy, seed: Int) -> Outcom
 
 pub fn Outcome.total(self, measure: Measure) -> Int { @by_site.sum(counts => counts.get(measure)) }
 
-fn Outcome.new(network: Network, seed: Int) -> Outcome {
+fn Outcome.new(network: Network, seed: Seed) -> Outcome {
   Outcome {
     seed,
     by_site: List.filled(network.sites.size, Counts()),

@@ -74,7 +74,7 @@ test "ordinary, rushed and flown units are separate shipments, and a loan isn't 
 }
 
 test "the counts balance, and every policy meets the same donors and patients" (
-  seed: Int,
+  seed: Seed,
   units: u8,
 ) {
   scenario = sample("\"stock\": [\{\"units\": {units}}]}, \{\"name\": \"none\", \"stock\": []")

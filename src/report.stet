@@ -95,7 +95,7 @@ pub fn runs_as_csv(scenario: Scenario, trials: [Trial]) -> Text {
 
   for trial in trials {
     for run in trial.runs {
-      numbers = [run.seed]
+      numbers = [Int(run.seed)]
         + usual.map(measure => run.total(measure))
         + [run.opening.stocked, run.opening.traveling, run.closing.stocked, run.closing.traveling]
         + urgent.map(measure => run.total(measure))

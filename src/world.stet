@@ -8,6 +8,9 @@ import ./network { Network }
 import ./season { Season, all_year }
 import ./stock { Day, Kind }
 
+// `trace` takes any of these, so a run that's reported with one can be replayed.
+pub type Seed = u32
+
 type Chance = F64 where 0.0 <= it <= 1.0, "must be 0 to 1"
 
 pub data ClosureEntry is Json {
