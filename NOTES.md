@@ -15,6 +15,7 @@
 9. No urgent unit is sent if it would expire before it's due, or to a shelf that already has its floor in units that will be good on that day. That counts the units on the shelf, urgent ones on their way whenever they're due, and others that are due by then, but nothing that's coming by road while the hospital's road is closed.
 10. A held unit is never given to a patient of another type. A reserve holds its shelf's freshest `last_units`, or the whole shelf if it has no such field, but never a unit with `until_days_left` or fewer. That goes by what's on the shelf as each unit is issued.
 11. Returns alone never bring a unit back to a hospital that it has left.
+12. Every run that `compare` reports can be replayed by `trace`.
 
 ## Other rules that a user would notice
 - A shelf life of N days means that a unit is good on the day it's collected and for N days more, and is discarded the next morning. It can be shipped on the day it's collected, since testing time isn't modeled.

@@ -48,6 +48,8 @@ The example's numbers are invented, and its substitution table isn't clinical ad
 | `out/bloodplan trace examples/manitoba.json --policy rotate --seed 2` | Every event of one run, with its warm-up, as CSV |
 | `out/bloodplan trace examples/manitoba.json --policy rotate --unit 44797` | One unit's history, here by way of Gillam and back to Winnipeg |
 
+Seeds go from 0 to 4294967295, and a comparison whose last seed would be above that is refused.
+
 It exits with 2 for a mistake in the command or the scenario, and with 3 if its output couldn't be written. The example takes about a second. A national network, with 300 hospitals and 800,000 units a year, takes about 2 seconds of one core for each run, or 3 with a floor and six urgent sources for every shelf. The time grows with the number of sources, to about 20 seconds if every hospital lists all the others.
 
 ## Writing a scenario
@@ -187,6 +189,9 @@ Proved of one step of the day:
 - A loan leaves the lender the `keep` that the borrower's rule gives for that source (`send_freshest`).
 - All of a day's loans together take no shelf below its floor. They leave each hospital an allowed unit for every type of patient that it sees and could serve before (`urgent.send`).
 - A hospital is counted as uncovered if it has no allowed unit for some type whose rate there is above 0, and not otherwise. It counts once, however many types it lacks (`check_cover`).
+
+Proved of the command line:
+- A comparison's seeds count up from `--seed`, one for each run, and each is one that `trace` takes (`Compare.seeds`). That `trace` then plays the same run is only tested.
 
 Only tested:
 - That the table and the rules above are the ones that you wrote. The proofs don't cover reading the file or setting up a run from it: matching names, choosing among rules that overlap, and working out shelf lives, levels, reserves, floors, sources and shipping times.

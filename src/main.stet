@@ -23,7 +23,9 @@ data Compare {
   by_site: Bool,             // add a table of the center and the hospitals
   by_type: Bool,             // add a table of the blood types
   csv: Bool,                 // print each run's totals as CSV, in place of the tables
-} where not (csv and (by_site or by_type)), "--csv can't be used with --by-site or --by-type"
+}
+  where not (csv and (by_site or by_type)), "--csv can't be used with --by-site or --by-type",
+    Int(seed) + runs - 1 <= Seed.max_value(), "--seed and --runs go past the last seed, 4294967295"
 
 data Trace {
   policy: Text,    // the policy to run
