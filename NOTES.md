@@ -1,7 +1,7 @@
 # Notes
 
 ## Open questions
-- **May a hospital lend a held unit, if the rest of that shelf would then all be held?** Say that Thompson has 3 units of O- with a `last_units` of 2, and nothing else for its O+ patients. Lending one would leave them nothing, so we assume that rule 8 refuses the loan. With only 2 units it already has nothing for them, and so it may lend.
+- **Should a policy's name be refused if no command line can hold it,** as when it has `\u0000`? `compare` reports its runs, but it can't be passed to `trace --policy`. Refusing it would change a scenario that works today, so we assume that rule 12 is about names that can be typed.
 
 ## Rules that must always hold
 1. No patient is given an expired unit.
@@ -24,6 +24,7 @@
 - Between substitutes that expire on the same day, the one that `accepts` lists first is used.
 - Between units on a shelf that expire on the same day, the one that came first counts as the older.
 - A held unit isn't a last resort: a patient of another type goes short while it's on the shelf.
+- Rule 8 refuses the loan of a held unit if the rest of its shelf would then all be held. Say that Thompson has 3 units of O- with a `last_units` of 2, and nothing else for its O+ patients. Lending one would leave them nothing. With only 2 units it already has nothing for them, and so it may lend.
 - A later reserve rule replaces both `last_units` and `until_days_left`, even if it gives only one of them.
 - "Earliest expiry first" binds issuing, and not shipping.
 - The center never sends a unit that would expire before it's due, and never fills an order with another type.
@@ -33,13 +34,16 @@
 - If the center has nothing as fresh as a rule asks, it fills any gap on the shelf with its freshest units.
 - A shelf above its level, as when a season ends, keeps its units until they're used, returned, lent or expired.
 - Returns go oldest first, and leave the larger of the shelf's level and floor. Units that couldn't arrive in date stay behind, and don't count as cover for those that go.
+- Unlike a loan, a return may leave a type of patient with only units that are held for another.
+- A return rule is accepted even if its trip is longer than its `days_left`. Nothing goes back, but the center still sends fresher units.
 - A stopped trip is made up by itself, with whatever is due to go on that later day. So a late return doesn't bring an extra shipment from the center.
 - A circle of return rules is refused even if no unit could go round it in date. Types of different products are different types, even if they have one name.
 - A floor doesn't raise a level, so a shelf with a floor and no `stock` rule gets nothing by the center's ordinary shipments.
 - If rules give one lender different `keep`s, each loan goes by that of the source that it's made under. So one borrower can take the lender below another's `keep`. The lender's own floor binds every loan.
 - An urgent rule is checked even if a later one replaces it, and so are its sources if its floor is 0. A hospital whose only source is itself is accepted: it borrows nothing, but keeps its floor when it lends or returns.
 - A rule with a floor of 0 is enough to add the urgent rows and columns to the reports. An empty `urgent` list isn't.
-- A closure that begins in its season runs its full length, even past the season's end.
+- A closure that begins in its season runs its full length, even past the season's end. If the warm-up begins in a certain closure's season, its `days` count from then.
+- A closure with an empty list of `hospitals` is accepted, and closes nothing.
 - A unit that expires on the road counts against the hospital that it was going to.
 - In the table by type, needs and shortages count for the patient's type, and the rest for the unit's.
 - Numbers in a scenario, the level of one shelf and `--runs` are each at most 1,000,000, so that nothing can overflow. No hospital may be named "center".

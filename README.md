@@ -63,7 +63,7 @@ Start from [examples/manitoba.json](examples/manitoba.json). A field that's show
 | A type | `name`, `collected_per_day`, `patient_share` = 0, and `accepts` = none. `accepts` is your table: the other types that a patient of this type may be given. Nothing is built in or inferred. |
 | A hospital | `name`, `shipping_days` from the center, and a list of `demand`. |
 | A demand | `product`, `patients_per_day`, `units_per_patient` = 1, and `type`?. Without a type, patients are divided in proportion to `patient_share`. |
-| A closure | `hospitals`, `season` = all year, `chance_per_day` = 1, and `days` = 1. On each open day in season, the road closes by that chance, for that many days. So with just a season, it's closed throughout. One with a chance of 1 is refused if `days` is above 1 but fewer than its season has, since it would begin again. That counts 02-29, and no season as 366 days. |
+| A closure | `hospitals`, `season` = all year, `chance_per_day` = 1, and `days` = 1. On each day in season when this closure isn't already under way, the road closes by that chance, for that many days. So with just a season, it's closed throughout. One with a chance of 1 is refused if `days` is above 1 but fewer than its season has, since it would begin again. That counts 02-29, and no season as 366 days. |
 | A season | `from` and `to`, such as `"12-01"` and `"03-31"`, both included, every year. |
 | A policy | `name`, and lists of rules: `stock`, `reserve`?, `returns`?, `schedule`? and `urgent`?. |
 | An urgent rule's source | `from` (a hospital or `"center"`), `shipping_days`, `by_air` = false, and `keep` = 0. |
@@ -161,6 +161,14 @@ In a trace, an urgent unit leaves as `rushed` (by road) or `flown`, in place of 
 - `--csv` ends with the same three: `urgent_by_road`, `flights` and `urgent_units`.
 - `--by-site` ends with "Urgent in" and "Urgent out", in units, counted on the day they leave.
 
+## Limits
+
+- Twenty runs can rank close policies wrongly, and `compare` doesn't say how uncertain its means are. Raise `--runs`, or try another `--seed`, before you rely on a small difference.
+- A level or floor covers even products that the hospital never uses, unless its rule is limited by `product` or `types`.
+- A season ending on 02-28 leaves out a leap day. End it on 02-29, which works in any year.
+- A closure can begin while another has the road closed. Each runs its own course, and the road opens when both are over.
+- Ties favor the hospital that's listed first, so hospitals that are alike can show different shortages.
+
 ## What's proved, and what's tested
 
 Here a unit is *allowed* for a patient if it's their own type, or if the table accepts it and their hospital's reserves don't hold it.
@@ -184,6 +192,7 @@ Proved of a whole day, for any network, policy, donations, patients and closures
 - Only a closed road at the far end makes a unit late, and a flight is never late.
 
 Proved of one step of the day:
+- The days to a hospital's next truck are counted to the first later weekday on its schedule (`days_to_next_trip`). Working out today's weekday, and the default `min_days_left` from that count, is only tested.
 - A unit is only returned as a rule of the policy says. A return leaves the shelf that day's level and its floor, in units that will outlast the trip (`send_back`).
 - On its turn for an urgent unit, a hospital gets the freshest at its first source that passes [the five tests](#urgent-supply), and gets nothing only if none does (`take_turn`). So no urgent unit goes to a shelf that has its floor, as test 3 counts it. That count leaves out some units, such as those behind a closed road.
 - A loan leaves the lender the `keep` that the borrower's rule gives for that source (`send_freshest`).
@@ -196,7 +205,8 @@ Proved of the command line:
 Only tested:
 - That the table and the rules above are the ones that you wrote. The proofs don't cover reading the file or setting up a run from it: matching names, choosing among rules that overlap, and working out shelf lives, levels, reserves, floors, sources and shipping times.
 - That returns alone never bring a unit back to a hospital that it has left. Circles are looked for as each policy is read, and a test follows every unit through generated rules that overlap (src/return_rules.tests).
-- Which level is in season, and which roads are closed on a day.
+- Which level is in season, which roads are closed on a day, and which closures are refused.
+- Which types are scarce by default.
 - The random draws, and that a run plays each of its days with them, the same for every policy. That includes collecting as many units as were drawn.
 - That a day takes each of its steps, in order. For example, cover is judged after the deliveries and before the patients.
 - The order of a day's patients, and how ties are broken.
@@ -204,6 +214,6 @@ Only tested:
 - The order of the turns for urgent units, and that they go on until a whole round sends nothing.
 - The trace, the tables and the CSV. That includes adding up the events, leaving out the warm-up, and counting the patients who went short.
 
-The tests generate networks of up to four hospitals, in which each shelf has its own demand, seasonal levels, reserves, return rule and urgent rule. They check every event of 30 days against the rules (src/audit.tests), and against a plain model (src/model.tests). A script works out one run's CSV and tables again from each example's trace, and checks that both examples print what's shown here. Another checks that a run isn't much slower with a year's stock on the shelves than with five days'.
+The tests generate networks of up to four hospitals, in which each shelf has its own demand, seasonal levels, reserves, return rule and urgent rule. They check every event of 30 days against the rules (src/audit.tests), and against a plain model (src/model.tests). A script works out one run's CSV and tables again from each example's trace, and checks that both examples print what's shown here. Another checks that a run isn't much slower with a year's stock on the shelves than with five days'. With plenty of blood, a generated test checks that only patients take a shelf below its level between trucks, and a script that Brandon is almost never short under "weekly".
 
 The proofs don't rule out a crash, or a run that never ends. Indexes and arithmetic that aren't proved safe are checked as the program runs.

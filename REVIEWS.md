@@ -1,5 +1,7 @@
 # Reviews
 
+Both bugs below have since been fixed, and the owner has settled all the questions. README.md and NOTES.md say what holds today.
+
 ## 2027-01-08, of commit 3ee9713
 
 ### What was tried
