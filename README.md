@@ -72,7 +72,7 @@ Rates are means, and each day's count is drawn from a Poisson distribution.
 
 ### Policy rules
 
-A `stock`, `reserve`, `returns` or `urgent` rule can be limited by `hospitals`, `product` and `types`, and otherwise covers them all. Where rules of one sort overlap, the last one replaces the others.
+A `stock`, `reserve`, `returns` or `urgent` rule can be limited by `hospitals`, `product` and `types`, and otherwise covers them all. Where rules of one sort overlap, the last one replaces the others entirely, even in the fields that it leaves out.
 
 | Rule | What it does |
 |-|-|
@@ -99,7 +99,7 @@ This keeps each hospital's last two units of O- for O- patients, and lets the re
 
 - It goes by what's on the shelf as each unit is issued, and not by what's on its way. With 4 units of O-, an O+ patient who needs 3 gets 2 of them, and then another substitute if there is one. A shelf with 2 or fewer is all held.
 - A hospital whose only units for a type of patient are held for another type counts as uncovered.
-- Held units count toward the level and the floor, and can be returned or lent. But test 5 below refuses a loan that would leave a type of patient with only units that are held for another.
+- Held units count toward the level and the floor, and can be returned or lent. But test 5 below refuses a loan that would leave a type of patient with only units that are held for another. Say that Thompson has 3 units of O- with a `last_units` of 2, and nothing else for its O+ patients. Lending one would leave them nothing, so it's refused. With only 2 units it already has nothing for them, and so it may lend.
 
 ### Urgent supply
 
