@@ -4,7 +4,7 @@ import ./samples { sample_text }
 
 const manitoba: [u8] = embed "../examples/manitoba.json"
 
-// The owner's scenarios, and the output that they gave for each one that isn't refused.
+// The owner's cases. NAME.json is a scenario, and NAME.txt is its output, unless it's refused.
 const golden = embed "golden/"
 
 fn with_tool(scene: fn()) {
@@ -13,13 +13,20 @@ fn with_tool(scene: fn()) {
 
 const two_policies = `"stock": [{"units": 3}]}, {"name": "bare", "stock": []`
 
-// Returns what's said of the sample, after some of its text is replaced.
-fn complaint(before: Str, after: Str) -> Text {
-  write_file("bad.json", sample_text().replace(before, after))
-  result = run_command("compare bad.json")
-  expect result.exit_code == 2 and result.stdout.is_empty()
-  result.stderr
+fn check_golden(command: Str, name: Str, options: Str) {
+  with_tool(() => {
+    result = run_golden(command, name, options)
+    stdout = read_file("{name}.txt") else panic("the case has an output")
+    expect result == CommandResult { stdout }
+  })
 }
+
+fn run_golden(command: Str, name: Str, options: Str = "") -> CommandResult {
+  for (file, contents) in golden { write_file(file, contents) }
+  run_command("{command} {name}.json {options}")
+}
+
+// The tables and the CSV.
 
 const summary = `
   1970-01-01 to 1970-03-01, after 10 days of warm-up. Means of 3 runs, with seeds 5 to 7.
@@ -136,69 +143,12 @@ test "urgent supply is reported if any policy has a rule for it, even one that a
   })
 }
 
-fn run_golden(command: Str) -> CommandResult {
-  for (name, contents) in golden { write_file(name, contents) }
-  run_command(command)
+test "the default scarce types are the rarest of the least supplied that are collected"
+    with scenarios {
+  check_golden("compare", "scarce_types_by_default", "--runs 1 --seed 1 --by-site")
 }
 
-fn check_golden(command: Str, output_file: Str) {
-  result = run_golden(command)
-  stdout = read_file(output_file) else panic("each case has its output")
-  expect result == CommandResult { stdout }
-}
-
-test "urgent supply gives the outputs that the owner worked out" with scenarios {
-  (command, output_file) = each(
-    ("trace closed_road.json --policy p --seed 2", "closed_road.txt"),
-    ("trace lenders.json --policy p --seed 15", "lenders.txt"),
-    ("trace turns.json --policy p --seed 3", "turns.txt"),
-    ("compare last_unit.json --runs 1 --seed 1 --csv", "last_unit.txt"),
-    ("trace returns.json --policy p --seed 45", "returns.txt"),
-    ("compare by_site.json --runs 1 --seed 237 --by-site", "by_site.txt"),
-  )
-  with_tool(() => check_golden(command, output_file))
-}
-
-test "last_units gives the outputs that the owner worked out" with scenarios {
-  (command, output_file) = each(
-    ("trace held_last_two.json --policy p --seed 84", "held_last_two.txt"),
-    ("trace held_own_type.json --policy p --seed 83", "held_own_type.txt"),
-    ("trace held_each_shelf.json --policy p --seed 18", "held_each_shelf.txt"),
-    ("trace held_near_expiry.json --policy p --seed 531", "held_near_expiry.txt"),
-    ("trace held_lent.json --policy p --seed 23", "held_lent.txt"),
-    ("compare held_policies.json --runs 1 --seed 4 --csv", "held_policies.txt"),
-    ("compare held_by_site.json --runs 1 --seed 4 --by-site", "held_by_site.txt"),
-  )
-  with_tool(() => check_golden(command, output_file))
-}
-
-test "return rules that overlap, form a chain or cross give the owner's outputs" with scenarios {
-  name = each("returns_replaced", "returns_chained")
-  with_tool(() => check_golden("compare {name}.json --runs 1 --seed 1 --csv", "{name}.txt"))
-}
-
-test "return rules that lead a type in a circle exit with 2" with scenarios {
-  with_tool(() => {
-    reason = `they lead red O- in a circle, from "City" to "North" to "Town" to "City"`
-    expect run_golden("compare returns_circle.json") == CommandResult {
-      exit_code: 2,
-      stderr: "bloodplan: returns_circle.json: policy \"circle\", returns: {reason}\n",
-    }
-  })
-}
-
-test "units that have to last until the next truck give the owner's outputs" with scenarios {
-  (command, output_file) = each(
-    ("trace next_truck.json --policy p --seed 3", "next_truck.txt"),
-    ("compare truck_policies.json --runs 1 --seed 4294967295 --csv", "truck_policies.txt"),
-  )
-  with_tool(() => check_golden(command, output_file))
-}
-
-test "the default scarce types give the owner's output" with scenarios {
-  command = "compare scarce_types.json --runs 1 --seed 1 --by-site"
-  with_tool(() => check_golden(command, "scarce_types.txt"))
-}
+// Traces.
 
 test "a trace is of the same run that compare counts" with scenarios {
   with_tool(() => {
@@ -244,6 +194,92 @@ test "a trace refuses a policy or a unit that doesn't exist" with scenarios {
   })
 }
 
+// Held units.
+
+test "a patient gets substitutes until only a shelf's last units are left" with scenarios {
+  check_golden("trace", "held_last_two_units", "--policy p --seed 84")
+}
+
+test "held units go to patients of their own type, while another goes short" with scenarios {
+  check_golden("trace", "held_for_own_type", "--policy p --seed 83")
+}
+
+test "each shelf that a patient accepts holds its own last units" with scenarios {
+  check_golden("trace", "held_on_each_shelf", "--policy p --seed 18")
+}
+
+test "one of the last units becomes a substitute near its expiry" with scenarios {
+  check_golden("trace", "held_until_near_expiry", "--policy p --seed 531")
+}
+
+test "held units can be lent and returned" with scenarios {
+  check_golden("trace", "held_units_lent_and_returned", "--policy p --seed 23")
+}
+
+test "a last_units of 0 holds nothing, and one of a million holds the whole shelf" with scenarios {
+  check_golden("compare", "held_none_some_or_all", "--runs 1 --seed 4 --csv")
+}
+
+test "a later reserve rule lets one hospital hold fewer units" with scenarios {
+  check_golden("compare", "held_fewer_at_one_hospital", "--runs 1 --seed 4 --by-site")
+}
+
+// Restocking.
+
+test "the center sends units that will last until the next truck" with scenarios {
+  check_golden("trace", "restock_to_last_until_next_truck", "--policy p --seed 3")
+}
+
+test "min_days_left follows the schedule, unless a rule gives it" with scenarios {
+  check_golden("compare", "restock_days_left_by_schedule", "--runs 1 --seed 4294967295 --csv")
+}
+
+// Returns.
+
+test "returns leave a shelf its floor once its level is out of season" with scenarios {
+  check_golden("trace", "returns_leave_the_floor", "--policy p --seed 45")
+}
+
+test "a return rule that a later one replaces has no effect" with scenarios {
+  check_golden("compare", "returns_replaced_rule_is_gone", "--runs 1 --seed 1 --csv")
+}
+
+test "return rules may form a chain, cross by type, or have their circle replaced" with scenarios {
+  check_golden("compare", "returns_without_a_circle", "--runs 1 --seed 1 --csv")
+}
+
+// Urgent supply.
+
+test "an urgent unit goes by road while that's open, and is flown when it's closed" with scenarios {
+  check_golden("trace", "urgent_flight_past_closed_road", "--policy p --seed 2")
+}
+
+test "sources lend in order, each down to its floor or its keep" with scenarios {
+  check_golden("trace", "urgent_lenders_in_order", "--policy p --seed 15")
+}
+
+test "hospitals take turns for urgent units, farthest first and then as listed" with scenarios {
+  check_golden("trace", "urgent_turns_farthest_first", "--policy p --seed 3")
+}
+
+test "a lender gives up its last unit only if its patients may have a substitute" with scenarios {
+  check_golden("compare", "urgent_lender_stays_covered", "--runs 1 --seed 1 --csv")
+}
+
+test "urgent units are counted where they go and where they leave" with scenarios {
+  check_golden("compare", "urgent_units_in_and_out", "--runs 1 --seed 237 --by-site")
+}
+
+// Mistakes and failures.
+
+// Returns what's said of the sample, after some of its text is replaced.
+fn complaint(before: Str, after: Str) -> Text {
+  write_file("bad.json", sample_text().replace(before, after))
+  result = run_command("compare bad.json")
+  expect result.exit_code == 2 and result.stdout.is_empty()
+  result.stderr
+}
+
 test "a mistake in the scenario is reported with its place" with scenarios {
   with_tool(() => {
     expect complaint(`["North"]`, `["Nort"]`)
@@ -264,6 +300,16 @@ test "an unknown source, or a floor without any, exits with 2" with scenarios {
       == "bloodplan: bad.json: policy \"trial\", urgent[0]: there's no hospital \"Churchill\"\n"
     expect complaint(`"stock"`, `"urgent": [{"floor": 1}], "stock"`)
       == "bloodplan: bad.json: policy \"trial\", urgent[0]: a floor above 0 needs sources\n"
+  })
+}
+
+test "return rules that lead a type in a circle exit with 2" with scenarios {
+  with_tool(() => {
+    reason = `they lead red O- in a circle, from "City" to "North" to "Town" to "City"`
+    expect run_golden("compare", "returns_in_a_circle") == CommandResult {
+      exit_code: 2,
+      stderr: "bloodplan: returns_in_a_circle.json: policy \"circle\", returns: {reason}\n",
+    }
   })
 }
 
