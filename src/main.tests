@@ -89,6 +89,14 @@ test "the results can be broken down by site and by type" with scenarios {
   })
 }
 
+test "all three tables give means for a policy with every sort of rule" with scenarios {
+  check_golden("compare", "tables_with_every_sort_of_rule", "--runs 4 --seed 1 --by-site --by-type")
+}
+
+test "a rare shortage isn't rounded to none" with scenarios {
+  check_golden("compare", "tables_with_a_rare_shortage", "--runs 25 --seed 26 --by-type")
+}
+
 test "a name can't break a line of the report, or send the terminal a command" with scenarios {
   with_tool(() => {
     var text = sample_text()
@@ -114,6 +122,10 @@ test "the CSV has a row for each run, which doesn't depend on the other runs" wi
     expect rows.lines()[4] == "bare,5,381,258,258,252,120,0,0,356,0,0,0,0,133,48,0,73,0"
     expect run_command("compare plan.json --csv --by-site").exit_code == 2
   })
+}
+
+test "the CSV quotes a name with a comma, and ends with the urgent columns" with scenarios {
+  check_golden("compare", "csv_with_urgent_columns", "--runs 2 --seed 0 --csv")
 }
 
 // Returns the tables and the CSV, with these urgent rules in the second policy.
@@ -226,12 +238,21 @@ test "a later reserve rule lets one hospital hold fewer units" with scenarios {
 
 // Restocking.
 
+test "the center deals to the emptiest shelf, then the farthest, then the first listed"
+    with scenarios {
+  check_golden("trace", "restock_emptiest_first", "--policy p --seed 9")
+}
+
 test "the center sends units that will last until the next truck" with scenarios {
   check_golden("trace", "restock_to_last_until_next_truck", "--policy p --seed 3")
 }
 
 test "min_days_left follows the schedule, unless a rule gives it" with scenarios {
   check_golden("compare", "restock_days_left_by_schedule", "--runs 1 --seed 4294967295 --csv")
+}
+
+test "a road opens for a leap day, and a unit expires behind closures that overlap" with scenarios {
+  check_golden("trace", "closures_around_a_leap_day", "--policy p --seed 4")
 }
 
 // Returns.
@@ -246,6 +267,10 @@ test "a return rule that a later one replaces has no effect" with scenarios {
 
 test "return rules may form a chain, cross by type, or have their circle replaced" with scenarios {
   check_golden("compare", "returns_without_a_circle", "--runs 1 --seed 1 --csv")
+}
+
+test "a unit is returned along a chain, by each hospital's own rule" with scenarios {
+  check_golden("trace", "returns_along_a_chain", "--policy p --seed 1 --unit 0")
 }
 
 // Urgent supply.
@@ -300,6 +325,16 @@ test "an unknown source, or a floor without any, exits with 2" with scenarios {
       == "bloodplan: bad.json: policy \"trial\", urgent[0]: there's no hospital \"Churchill\"\n"
     expect complaint(`"stock"`, `"urgent": [{"floor": 1}], "stock"`)
       == "bloodplan: bad.json: policy \"trial\", urgent[0]: a floor above 0 needs sources\n"
+  })
+}
+
+test "an unknown source exits with 2, even in a rule that's replaced" with scenarios {
+  with_tool(() => {
+    problem = `policy "p", urgent[0]: there's no hospital "Churchill"`
+    expect run_golden("compare", "urgent_replaced_unknown_source") == CommandResult {
+      exit_code: 2,
+      stderr: "bloodplan: urgent_replaced_unknown_source.json: {problem}\n",
+    }
   })
 }
 
