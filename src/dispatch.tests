@@ -1,14 +1,7 @@
-import ./samples { city, north, o_neg, sample, town }
+import ./samples { at, bank_with, city, north, sample, town }
 import ./scenario { Scenario }
 
 const all_hospitals: List<Site> = [city, town, north]
-
-// Makes a bank on day 0, whose center has O- units that expire on these days.
-fn bank_with(scenario: Scenario, expiries: [Size]) -> Bank {
-  var bank = Bank(0, scenario.network.table, 4)
-  for expires in expiries { _ = bank.collect(o_neg, expires) }
-  bank
-}
 
 // Returns where each unit was sent, and when it expires.
 fn sent(edit bank: Bank, scenario: Scenario, served: [Site] = all_hospitals) -> List<(Site, Day)> {
@@ -19,7 +12,7 @@ fn sent(edit bank: Bank, scenario: Scenario, served: [Site] = all_hospitals) -> 
 
 fn first_shipment(rules: Str, expiries: [Size]) -> List<(Site, Day)> {
   scenario = sample("\"stock\": [{rules}]")
-  var bank = bank_with(scenario, expiries)
+  var bank = bank_with([at(center, expiries)])
   sent(edit bank, scenario)
 }
 
@@ -45,7 +38,7 @@ test "a shortfall is shared by how empty each shelf is, with the farthest hospit
 
 test "units on their way aren't ordered again, and a hospital that isn't served gets none" {
   scenario = sample(`"stock": [{"units": 1}]`)
-  var bank = bank_with(scenario, [9; 6])
+  var bank = bank_with([at(center, [9; 6])])
   expect sent(edit bank, scenario, [city, north]) == [(north, 9), (city, 9)]
   expect sent(edit bank, scenario) == [(town, 9)]
   expect sent(edit bank, scenario).is_empty()
@@ -53,7 +46,7 @@ test "units on their way aren't ordered again, and a hospital that isn't served 
 
 test "a unit is replaced in time for its expiry" {
   scenario = sample(`"stock": [{"hospitals": ["North"], "units": 1}]`)
-  var bank = bank_with(scenario, [3, 9])
+  var bank = bank_with([at(center, [3, 9])])
   expect sent(edit bank, scenario) == [(north, 3)]
   _ = bank.next_day()
   expect sent(edit bank, scenario).is_empty()

@@ -1,6 +1,7 @@
 // Generates scenarios for tests, in which each shelf has its own demand and rules. A Plan is what
 // the planner means, and the program only sees the file that's written from it.
 import sim
+import ./samples { weekday_names }
 import ./stock { Unit }
 
 // The first three kinds are one product, and the other two are a second with the same type names.
@@ -10,7 +11,6 @@ const type_names: List<Text> = ["A", "B", "C", "A", "B"]
 
 // Day 0 is Thursday, January 1, and the run ends in that month.
 const day_count = 30
-const weekday_names: List<Text> = ["thu", "fri", "sat", "sun", "mon", "tue", "wed"]
 
 pub data BloodType { shelf_life_days: Int, collected_per_day: Int, accepts: List<Int> }
 

@@ -1,4 +1,4 @@
-import ./samples { city, north, o_neg, sample, town }
+import ./samples { at, bank_with, city, north, o_neg, sample, town }
 import ./stock { Day }
 
 // North keeps two units, and returns those with 5 days left or fewer. The trip takes 2 days.
@@ -12,13 +12,7 @@ fn returned(
 ) -> List<Day> {
   var scenario = sample(rules)
   scenario.policies[0].sites[north].shelves[o_neg].floor = floor
-  var bank = Bank(0, scenario.network.table, 4)
-  for expires in expiries {
-    _ = bank.collect(o_neg, expires)
-    _ = bank.ship(center, o_neg, 0, north, 0)
-  }
-
-  _ = bank.deliver([false; 4])
+  var bank = bank_with([at(north, expiries)])
   journeys = send_back(edit bank, scenario.policies[0], Set.of([trip]))
   expect journeys.all(journey => (journey.from, journey.to, journey.due) == (north, city, 2))
   journeys.map(journey => journey.unit.expires)

@@ -1,5 +1,7 @@
-// A small scenario that the tests of several modules share.
+// A small scenario that the tests of several modules share, and a way to stock its sites.
+import ./bank { Bank, Site, center }
 import ./scenario { Scenario }
+import ./stock { Kind }
 
 pub const o_neg = 0
 pub const o_pos = 1
@@ -9,7 +11,10 @@ pub const city = 1
 pub const town = 2
 pub const north = 3
 
-// Day 0 is the start, which is a Thursday.
+// Day 0 is January 1, 1970, which is a Thursday.
+pub const weekday_names: List<Text> = ["thu", "fri", "sat", "sun", "mon", "tue", "wed"]
+
+// It starts on day 0.
 const template = `
   {
     "start": "1970-01-01", "days": 60, "warm_up_days": 10,
@@ -36,3 +41,24 @@ const template = `
 pub fn sample_text(rules: Str = `"stock": []`) -> Text { template.replace("RULES", rules) }
 
 pub fn sample(rules: Str = `"stock": []`) -> Scenario { Scenario.read(sample_text(rules)) }
+
+// Units of one kind at one site, by the days on which they expire.
+pub data Units { site: Site, expiries: List<Size>, kind: Kind }
+
+pub fn at(site: Site, expiries: [Size], kind: Kind = o_neg) -> Units {
+  Units { site, expiries, kind }
+}
+
+// Makes the sample's bank on day 0. The center's units have to be listed last.
+pub fn bank_with(stock: [Units]) -> Bank {
+  var bank = Bank(0, sample().network.table, 4)
+  for units in stock {
+    for expires in units.expiries {
+      _ = bank.collect(units.kind, expires)
+      if units.site != center { _ = bank.ship(center, units.kind, 0, units.site, 0) }
+    }
+  }
+
+  _ = bank.deliver([false; 4])
+  bank
+}

@@ -1,5 +1,5 @@
 import sim
-import ./samples { city, north, o_neg, o_pos, sample, sample_text, town }
+import ./samples { city, north, o_neg, o_pos, sample, sample_text, town, weekday_names }
 
 fn day(
   collected: List<Size> = [0, 0, 0],
@@ -59,21 +59,39 @@ test "a closure that ends before a unit is due doesn't delay it" {
     == ["sent 0, uncovered", "uncovered", "uncovered", "uncovered", "got 0"]
 }
 
-// Unless a road is closed, North returns unit 0 on day 4, and it gets to Town on day 7. This closes
-// one road on some days, and returns Town's diary from day 4.
-fn return_to_town(road: Site, closed_on: [Day]) -> List<Text> {
-  rules =
-    `"stock": [{"hospitals": ["North"], "units": 1}], "returns": [{"to": "Town", "days_left": 6}]`
+// Unless a road is closed, North returns unit 0 on day 4, a Monday, and it gets to Town on day 7.
+// Returns Town's diary from day 4, under these schedule rules.
+fn return_to_town(
+  north_closed: [Day] = [],
+  town_closed: [Day] = [],
+  schedule: Str = "",
+) -> List<Text> {
+  rules = `
+    "stock": [{"hospitals": ["North"], "units": 1}],
+    "returns": [{"to": "Town", "days_left": 6}],
+    "schedule": [SCHEDULE]
+    `
   var days = [day([1, 0, 0]), day([1, 0, 0])] + List.filled(7, day())
-  for closed in closed_on { days[closed].is_closed[road] = true }
-  copy diary(rules, town, days)[4..]
+  for closed in north_closed { days[closed].is_closed[north] = true }
+  for closed in town_closed { days[closed].is_closed[town] = true }
+  copy diary(rules.replace("SCHEDULE", schedule), town, days)[4..]
 }
 
 test "a return needs both roads on the day that it leaves, and the far one once it's due" {
-  expect return_to_town(each(north, town), [4]) == ["", "sent 0", "", "", "got 0"]
-  expect return_to_town(north, [5, 6, 7]) == ["sent 0", "", "", "got 0", ""]
-  expect return_to_town(town, [5, 6]) == ["sent 0", "", "", "got 0", ""]
-  expect return_to_town(town, [7]) == ["sent 0", "", "", "", "got 0"]
+  expect return_to_town(north_closed: [4]) == ["", "sent 0", "", "", "got 0"]
+  expect return_to_town(town_closed: [4]) == ["", "sent 0", "", "", "got 0"]
+  expect return_to_town(north_closed: [5, 6, 7]) == ["sent 0", "", "", "got 0", ""]
+  expect return_to_town(town_closed: [5, 6]) == ["sent 0", "", "", "got 0", ""]
+  expect return_to_town(town_closed: [7]) == ["sent 0", "", "", "", "got 0"]
+}
+
+test "a scheduled return that either road stops is made as soon as both are open" {
+  schedule = `{"hospitals": ["North"], "weekdays": ["mon", "thu", "sat"]}`
+  expect return_to_town([], [], schedule) == ["sent 0", "", "", "got 0", ""]
+  expect return_to_town([4], [], schedule) == ["", "sent 0", "", "", "got 0"]
+  expect return_to_town([], [4], schedule) == ["", "sent 0", "", "", "got 0"]
+  expect return_to_town([4], [5], schedule) == ["", "", "sent 0", "", ""]
+  expect return_to_town([5], [4], schedule) == ["", "", "sent 0", "", ""]
 }
 
 test "a unit with a shelf life of 10 days is discarded 11 days after it's collected" {
@@ -178,9 +196,6 @@ test "shipments keep to their weekdays, and one that's missed goes when the road
     == ["", "", "", "sent 0", "got 0"]
 }
 
-// Day 0 is a Thursday.
-const weekday_names: List<Text> = ["thu", "fri", "sat", "sun", "mon", "tue", "wed"]
-
 type Level = Int where 1 <= it <= 5
 
 test "with plenty of blood, only patients take a shelf below its level between trucks" (
@@ -207,28 +222,6 @@ test "with plenty of blood, only patients take a shelf below its level between t
       else continue
     expect simulation.bank.stocks[site].shelves[o_neg].size + needs[left_on..].sum() >= level
   }
-}
-
-// North's unit 0 is due to go back on day 4, a Monday, and North's next trip is on day 7. Returns
-// Town's diary from day 4.
-fn scheduled_return(north_closed_on: [Day], town_closed_on: [Day]) -> List<Text> {
-  rules = `
-    "stock": [{"hospitals": ["North"], "units": 1}],
-    "returns": [{"to": "Town", "days_left": 6}],
-    "schedule": [{"hospitals": ["North"], "weekdays": ["mon", "thu", "sat"]}]
-    `
-  var days = [day([1, 0, 0]), day([1, 0, 0])] + List.filled(6, day())
-  for closed in north_closed_on { days[closed].is_closed[north] = true }
-  for closed in town_closed_on { days[closed].is_closed[town] = true }
-  copy diary(rules, town, days)[4..]
-}
-
-test "a return that either road stops is made as soon as both are open" {
-  expect scheduled_return([], []) == ["sent 0", "", "", "got 0"]
-  expect scheduled_return([4], []) == ["", "sent 0", "", ""]
-  expect scheduled_return([], [4]) == ["", "sent 0", "", ""]
-  expect scheduled_return([4], [5]) == ["", "", "sent 0", ""]
-  expect scheduled_return([5], [4]) == ["", "", "sent 0", ""]
 }
 
 test "a run plays each day from the start of the warm-up" {

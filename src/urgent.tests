@@ -1,27 +1,6 @@
 import ./bank { center }
-import ./samples { city, north, o_neg, o_pos, sample, sample_text, town }
+import ./samples { Units, at, bank_with, city, north, o_neg, o_pos, sample, sample_text, town }
 import ./scenario { Scenario }
-
-// Units of one kind at one site, by the days on which they expire.
-data Units { site: Site, expiries: List<Size>, kind: Kind }
-
-fn at(site: Site, expiries: List<Size>, kind: Kind = o_neg) -> Units {
-  Units { site, expiries, kind }
-}
-
-// Makes a bank on day 0. The center's units have to be listed last.
-fn bank_with(stock: [Units]) -> Bank {
-  var bank = Bank(0, sample().network.table, 4)
-  for units in stock {
-    for expires in units.expiries {
-      _ = bank.collect(units.kind, expires)
-      if units.site != center { _ = bank.ship(center, units.kind, 0, units.site, 0) }
-    }
-  }
-
-  _ = bank.deliver([false; 4])
-  bank
-}
 
 fn with_urgent(rules: Str) -> Scenario { sample("\"stock\": [], \"urgent\": [{rules}]") }
 
