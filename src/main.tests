@@ -1,17 +1,19 @@
 // These tests run the real main on a simulated machine.
 import server/scenarios { CommandResult, read_file, run_command, start_command, write_file }
-import ./samples { sample_text }
+import ./samples { sample_text, sample_text_with }
 
 const manitoba: [u8] = embed "../examples/manitoba.json"
 
 // The owner's cases. NAME.json is a scenario, and NAME.txt is its output, unless it's refused.
 const golden = embed "golden/"
 
-fn with_tool(scene: fn()) {
-  scenarios.run(main, autostart: false, files: [("plan.json", sample_text(two_policies))], scene)
-}
+const trial_rules = `"stock": [{"units": 3}]`
+const bare_rules = `"stock": []`
 
-const two_policies = `"stock": [{"units": 3}]}, {"name": "bare", "stock": []`
+fn with_tool(scene: fn()) {
+  plan = sample_text_with([("trial", trial_rules), ("bare", bare_rules)])
+  scenarios.run(main, autostart: false, files: [("plan.json", plan)], scene)
+}
 
 fn check_golden(command: Str, name: Str, options: Str) {
   with_tool(() => {
@@ -130,7 +132,8 @@ test "the CSV quotes a name with a comma, and ends with the urgent columns" with
 
 // Returns the tables and the CSV, with these urgent rules in the second policy.
 fn reports_with(urgent: Str) -> (Text, Text) {
-  write_file("urgent.json", sample_text("{two_policies}, \"urgent\": [{urgent}]"))
+  rules = "{bare_rules}, \"urgent\": [{urgent}]"
+  write_file("urgent.json", sample_text_with([("trial", trial_rules), ("bare", rules)]))
   command = "compare urgent.json --runs 3 --seed 5"
   (run_command("{command} --by-site").stdout, run_command("{command} --csv").stdout)
 }

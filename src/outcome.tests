@@ -1,5 +1,5 @@
 import ./bank { Discard, Journey }
-import ./samples { city, north, o_neg, o_pos, sample }
+import ./samples { city, north, o_neg, o_pos, sample, sample_text_with }
 import ./stock { Unit }
 import ./world { Patient }
 
@@ -77,7 +77,8 @@ test "the counts balance, and every policy meets the same donors and patients" (
   seed: Seed,
   units: u8,
 ) {
-  scenario = sample("\"stock\": [\{\"units\": {units}}]}, \{\"name\": \"none\", \"stock\": []")
+  rules = "\"stock\": [\{\"units\": {units}}]"
+  scenario = Scenario.read(sample_text_with([("trial", rules), ("none", `"stock": []`)]))
   stocked = simulate_outcome(scenario, scenario.policies[0], seed)
   expect stocked.opening.stocked + stocked.opening.traveling + stocked.total(:collected)
     == stocked.total(:issued)

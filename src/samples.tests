@@ -33,12 +33,18 @@ const template = `
       ]}
     ],
     "closures": [{"hospitals": ["North"], "chance_per_day": 0.1, "days": 3}],
-    "policies": [{"name": "trial", RULES}]
+    "policies": [POLICIES]
   }
   `
 
 // `rules` is the members of its one policy, apart from the name.
-pub fn sample_text(rules: Str = `"stock": []`) -> Text { template.replace("RULES", rules) }
+pub fn sample_text(rules: Str = `"stock": []`) -> Text { sample_text_with([("trial", rules)]) }
+
+// The same with any number of policies, each given as its name and its other members.
+pub fn sample_text_with(policies: [(Str, Str)]) -> Text {
+  entries = policies.map(((name, rules)) => "\{\"name\": \"{name}\", {rules}}")
+  template.replace("POLICIES", entries.join(", "))
+}
 
 pub fn sample(rules: Str = `"stock": []`) -> Scenario { Scenario.read(sample_text(rules)) }
 

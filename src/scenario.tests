@@ -1,4 +1,4 @@
-import ./samples { sample, sample_text }
+import ./samples { sample, sample_text, sample_text_with }
 
 fn changed(before: Str, after: Str) -> Scenario {
   Scenario.read(sample_text().replace(before, after))
@@ -46,10 +46,8 @@ test "a closure with no season is refused if it's certain, and lasts 2 to 365 da
 
 test "a closure names hospitals, and each policy has its own name" {
   expect changed(`["North"]`, `["South"]`) fails Invalid { place: "closures[0]", .. }
-  expect sample(`"stock": []}, {"name": "trial", "stock": []`) fails Invalid {
-    place: "policies",
-    ..,
-  }
 
-  expect changed(`{"name": "trial", "stock": []}`, "") fails Invalid { place: "policies", .. }
+  twice = sample_text_with([("trial", `"stock": []`), ("trial", `"stock": []`)])
+  expect Scenario.read(twice) fails Invalid { place: "policies", .. }
+  expect Scenario.read(sample_text_with([])) fails Invalid { place: "policies", .. }
 }
