@@ -6,7 +6,7 @@ import ./plans { Plan, kind_count }
 import ./scenario { Scenario }
 import ./simulation { Event }
 import ./stock { Unit }
-import ./world { Conditions, World }
+import ./world { Conditions, Seed, World }
 
 type State = stocked(site: Int) | traveling(to: Int, due: Int, mode: Mode) | gone
 
@@ -99,7 +99,7 @@ fn Auditor.check_spares(self, from: Int, to: Int, kind: Int, events: [Event]) {
   due = @today + @plan.trip_days(from, to, kind)
   left = @shelf(from, kind).filter(
     unit => unit.expires >= due
-      and not events.any(event => event is :shipped(trip) and trip.unit == unit)
+      and not events.any(event => event is :shipped(journey) and journey.unit == unit)
   )
   expect left.size <= @plan.level(from, kind, @today).units
     or left.size <= @plan.sites[from].shelves[kind].floor
@@ -129,11 +129,11 @@ fn Auditor.check_level(self, site: Int, kind: Int, events: [Event]) {
 }
 
 // An urgent unit goes by a route that the policy lists, is needed, and does its lender no harm.
-fn Auditor.check_urgent(edit self, trip: Journey, is_closed: [Bool]) {
-  Journey { unit, from, to, due, mode } = trip
+fn Auditor.check_urgent(edit self, journey: Journey, is_closed: [Bool]) {
+  Journey { unit, from, to, due, mode } = journey
   expect from != to and unit.expires >= due
   expect mode == :flown or not (is_closed[from] or is_closed[to])
-  expect @count_toward_floor(trip, is_closed[to]) < @plan.sites[to].shelves[unit.kind].floor
+  expect @count_toward_floor(journey, is_closed[to]) < @plan.sites[to].shelves[unit.kind].floor
 
   covered = @cover(from)
   @move(unit, :stocked(from), :traveling(to, due, mode))
@@ -147,14 +147,14 @@ fn Auditor.check_urgent(edit self, trip: Journey, is_closed: [Bool]) {
   }
 }
 
-fn Auditor.count_toward_floor(self, trip: Journey, is_closed: Bool) -> Int {
+fn Auditor.count_toward_floor(self, journey: Journey, is_closed: Bool) -> Int {
   @records
-    .filter(record => record.unit.kind == trip.unit.kind and record.unit.expires >= trip.due)
+    .filter(record => record.unit.kind == journey.unit.kind and record.unit.expires >= journey.due)
     .count(record => match record.state {
-      :stocked(at) => at == trip.to
-      :traveling(to, _, :flown) => to == trip.to
-      :traveling(to, _, :rushed) => to == trip.to and not is_closed
-      :traveling(to, due, :ordinary) => to == trip.to and not is_closed and due <= trip.due
+      :stocked(at) => at == journey.to
+      :traveling(to, _, :flown) => to == journey.to
+      :traveling(to, _, :rushed) => to == journey.to and not is_closed
+      :traveling(to, due, :ordinary) => to == journey.to and not is_closed and due <= journey.due
       :gone => false
     })
 }
@@ -175,24 +175,26 @@ fn Auditor.check(edit self, event: Event, is_closed: [Bool], trips: [(Int, Int)]
         and unit.expires == @today + @plan.kinds[unit.kind].shelf_life_days
       @records.push(Record { unit, state: :stocked(0) })
     }
-    :shipped(trip) if trip.mode != :ordinary => @check_urgent(trip, is_closed)
-    :shipped(trip) => {
-      due = @today + @plan.trip_days(trip.from, trip.to, trip.unit.kind)
-      expect not is_closed[trip.from] and not is_closed[trip.to] and trip.unit.expires >= due
-      @move(trip.unit, :stocked(trip.from), :traveling(trip.to, due, :ordinary))
-      expect trips.has((trip.from, trip.to))
-      if trip.from != 0 {
-        expect @plan.sites[trip.from].shelves[trip.unit.kind].returns is some(rule)
-          and trip.to == rule.to
-          and trip.unit.expires <= @today + rule.days_left
-        left = @shelf(trip.from, trip.unit.kind).count(unit => unit.expires >= due)
-        expect left >= @plan.level(trip.from, trip.unit.kind, @today).units
-        expect left >= @plan.sites[trip.from].shelves[trip.unit.kind].floor
+    :shipped(journey) if journey.mode != :ordinary => @check_urgent(journey, is_closed)
+    :shipped(journey) => {
+      due = @today + @plan.trip_days(journey.from, journey.to, journey.unit.kind)
+      expect not is_closed[journey.from]
+        and not is_closed[journey.to]
+        and journey.unit.expires >= due
+      @move(journey.unit, :stocked(journey.from), :traveling(journey.to, due, :ordinary))
+      expect trips.has((journey.from, journey.to))
+      if journey.from != 0 {
+        expect @plan.sites[journey.from].shelves[journey.unit.kind].returns is some(rule)
+          and journey.to == rule.to
+          and journey.unit.expires <= @today + rule.days_left
+        left = @shelf(journey.from, journey.unit.kind).count(unit => unit.expires >= due)
+        expect left >= @plan.level(journey.from, journey.unit.kind, @today).units
+        expect left >= @plan.sites[journey.from].shelves[journey.unit.kind].floor
       }
     }
-    :arrived(trip) => {
-      expect trip.due <= @today and (trip.mode == :flown or not is_closed[trip.to])
-      @move(trip.unit, :traveling(trip.to, trip.due, trip.mode), :stocked(trip.to))
+    :arrived(journey) => {
+      expect journey.due <= @today and (journey.mode == :flown or not is_closed[journey.to])
+      @move(journey.unit, :traveling(journey.to, journey.due, journey.mode), :stocked(journey.to))
     }
     :issued(site, wanted, unit) => {
       candidates = @candidates(site, wanted)
@@ -221,7 +223,7 @@ fn Auditor.check(edit self, event: Event, is_closed: [Bool], trips: [(Int, Int)]
   }
 }
 
-test "every policy keeps the rules, on any network" (seed: u32) {
+test "every policy keeps the rules, on any network" (seed: Seed) {
   plan = Plan.draw()
   scenario = Scenario.read(plan.file())
   var auditor = Auditor { plan }

@@ -1,6 +1,6 @@
 // The rules that each of a day's events has to keep. Only claims use this.
 import ./bank { Bank, Site, center }
-import ./dispatch
+import ./restocking
 import ./issuing { Rules, comes_before }
 import ./network { Network }
 import ./policy { Policy }
@@ -27,7 +27,7 @@ pub spec fn travels_by_rule(
     :shipped(journey) => is_closed.get(journey.to) == false
       and journey.due <= journey.unit.expires
       and if journey.from == center {
-        dispatch.is_from_center(journey, network, today)
+        restocking.is_from_center(journey, network, today)
       } else {
         is_closed.get(journey.from) == false and returns.is_by_rule(journey, policy, today)
       }

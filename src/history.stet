@@ -36,21 +36,21 @@ pub fn day_as_csv(network: Network, day: Day, events: [Event], only_unit: Size?)
 fn row_for(event: Event) -> Row {
   match event {
     :collected(unit) => Row { event: "collected", site: center, unit }
-    :shipped(trip) => Row {
-      event: match trip.mode {
+    :shipped(journey) => Row {
+      event: match journey.mode {
         :ordinary => "shipped"
         :rushed => "rushed"
         :flown => "flown"
       },
-      site: trip.from,
-      other_site: trip.to,
-      unit: trip.unit,
+      site: journey.from,
+      other_site: journey.to,
+      unit: journey.unit,
     }
-    :arrived(trip) => Row {
+    :arrived(journey) => Row {
       event: "arrived",
-      site: trip.to,
-      other_site: trip.from,
-      unit: trip.unit,
+      site: journey.to,
+      other_site: journey.from,
+      unit: journey.unit,
     }
     :issued(site, wanted, unit) => Row { event: "issued", site, unit, wanted }
     :discarded(discard) => Row {

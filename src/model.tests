@@ -5,7 +5,7 @@ import ./plans { Plan, Source, kind_count }
 import ./scenario { Scenario }
 import ./simulation { Event }
 import ./stock { Unit }
-import ./world { Conditions, Patient, World }
+import ./world { Conditions, Patient, Seed, World }
 
 type Model {
   plan: Plan,
@@ -61,9 +61,9 @@ fn Model.expire(edit self) {
     }
   }
 
-  for trip in @traveling.filter(trip => trip.unit.expires < @today) {
-    @traveling.retain(other => other != trip)
-    @events.push(:discarded(Discard { unit: trip.unit, site: trip.to, was_traveling: true }))
+  for journey in @traveling.filter(journey => journey.unit.expires < @today) {
+    @traveling.retain(other => other != journey)
+    @events.push(:discarded(Discard { unit: journey.unit, site: journey.to, was_traveling: true }))
   }
 }
 
@@ -79,11 +79,11 @@ fn Model.collect(edit self, counts: [Size]) {
 }
 
 fn Model.deliver(edit self, is_closed: [Bool]) {
-  for trip in @traveling.filter(trip => trip.due <= @today) {
-    if is_closed[trip.to] and trip.mode != :flown { continue }
-    @traveling.retain(other => other != trip)
-    @stocks[trip.to].push(trip.unit)
-    @events.push(:arrived(trip))
+  for journey in @traveling.filter(journey => journey.due <= @today) {
+    if is_closed[journey.to] and journey.mode != :flown { continue }
+    @traveling.retain(other => other != journey)
+    @stocks[journey.to].push(journey.unit)
+    @events.push(:arrived(journey))
   }
 }
 
@@ -98,10 +98,10 @@ fn Model.ship(edit self, unit: Unit, from: Int, to: Int) {
   @set_out(Journey { unit, from, to, due: @today + @plan.trip_days(from, to, unit.kind) })
 }
 
-fn Model.set_out(edit self, trip: Journey) {
-  @stocks[trip.from].retain(other => other != trip.unit)
-  @traveling.push(trip)
-  @events.push(:shipped(trip))
+fn Model.set_out(edit self, journey: Journey) {
+  @stocks[journey.from].retain(other => other != journey.unit)
+  @traveling.push(journey)
+  @events.push(:shipped(journey))
 }
 
 fn Model.send_back(edit self, site: Int, kind: Int, reached: [Int]) {
@@ -126,7 +126,7 @@ fn Model.send_urgent(edit self, kind: Int, is_closed: [Bool]) {
       offers = @plan.sites[site].shelves[kind].sources.filter_map(
         source => @urgent_offer(site, kind, source, is_closed)
       )
-      if offers.first() is some(trip) { @set_out(trip) }
+      if offers.first() is some(journey) { @set_out(journey) }
     }
 
     if @events.size == earlier_events { return }
@@ -141,9 +141,11 @@ fn Model.urgent_offer(self, to: Int, kind: Int, source: Source, is_closed: [Bool
 
   due = @today + source.shipping_days
   coming = @traveling
-    .filter(trip => trip.to == to and trip.unit.kind == kind and trip.unit.expires >= due)
-    .filter(trip => trip.mode != :ordinary or trip.due <= due)
-    .filter(trip => trip.mode == :flown or not is_closed[to])
+    .filter(
+      journey => journey.to == to and journey.unit.kind == kind and journey.unit.expires >= due
+    )
+    .filter(journey => journey.mode != :ordinary or journey.due <= due)
+    .filter(journey => journey.mode == :flown or not is_closed[to])
   if @good_on(to, kind, due).size + coming.size >= @plan.sites[to].shelves[kind].floor {
     return none
   }
@@ -177,7 +179,9 @@ fn Model.restock(edit self, served: [Int], kind: Int) {
 // How many units with this many days left a hospital will have, when today's shipment is due.
 fn Model.expected(self, site: Int, kind: Int, days_left: Int) -> Int {
   arrival = @today + @plan.sites[site].shipping_days
-  coming = @traveling.filter(trip => trip.to == site and trip.due <= arrival).map(trip => trip.unit)
+  coming = @traveling
+    .filter(journey => journey.to == site and journey.due <= arrival)
+    .map(journey => journey.unit)
   (@stocks[site] + coming).count(unit => unit.kind == kind and unit.expires >= arrival + days_left)
 }
 
@@ -235,7 +239,7 @@ fn Model.treat(edit self, take patients: List<Patient>) {
   }
 }
 
-test "every day's events are those of a plain model" (seed: u32) {
+test "every day's events are those of a plain model" (seed: Seed) {
   plan = Plan.draw()
   scenario = Scenario.read(plan.file())
   var world = World(scenario.network, scenario.closures, seed)

@@ -86,8 +86,8 @@ fn trails_in_run(scenario: Scenario) -> List<(Int, List<Int>)> {
   var trails = Map<Int, (Int, List<Int>)>()
   simulation.run(scenario, scenario.policies[0], 1, (_, events) => {
     for event in events {
-      :arrived(trip) = event else continue
-      trails.get_or_insert(trip.unit.id, (trip.unit.kind, [])).1.push(trip.to)
+      :arrived(journey) = event else continue
+      trails.get_or_insert(journey.unit.id, (journey.unit.kind, [])).1.push(journey.to)
     }
   })
 

@@ -46,8 +46,8 @@ pub fn send_back(edit bank: Bank, policy: Policy, trips: Set<Trip>) -> List<Jour
     for kind, shelf in plan.shelves {
       route = shelf.return_route else continue
       if not trips.has(Trip { from: site, to: route.to }) { continue }
-      level = max(shelf.target_on(bank.today).units, shelf.floor)
-      while send_one(edit bank, site, kind, route, level) is some(sent) { journeys.push(sent) }
+      minimum = max(shelf.target_on(bank.today).units, shelf.floor)
+      while send_one(edit bank, site, kind, route, minimum) is some(sent) { journeys.push(sent) }
     }
   }
 
@@ -55,13 +55,20 @@ pub fn send_back(edit bank: Bank, policy: Policy, trips: Set<Trip>) -> List<Jour
 }
 
 // Sends the oldest unit that can arrive in date, if it's old enough and the shelf can spare it.
-fn send_one(edit bank: Bank, site: Site, kind: Kind, route: ReturnRoute, level: Size) -> Journey? {
+// `minimum` is the larger of the shelf's level and its floor.
+fn send_one(
+  edit bank: Bank,
+  site: Site,
+  kind: Kind,
+  route: ReturnRoute,
+  minimum: Size,
+) -> Journey? {
   require site < bank.stocks.size and kind < bank.stocks[site].shelves.size
 
-  // A return never takes a shelf below its level, and isn't sent only to expire on the way.
+  // A return never takes a shelf below its minimum, and isn't sent only to expire on the way.
   claim match result {
     some(journey) =>
-      bank.stocks[site].shelves[kind].size >= level and journey.due <= journey.unit.expires
+      bank.stocks[site].shelves[kind].size >= minimum and journey.due <= journey.unit.expires
     none => identical(bank, old bank)
   }
 
@@ -71,7 +78,7 @@ fn send_one(edit bank: Bank, site: Site, kind: Kind, route: ReturnRoute, level: 
       and journey.mode is :ordinary
       and journey.due == bank.today + route.shipping_days
       and journey.unit.expires <= bank.today + route.days_left
-      and good_on(bank.shelf(site, kind), journey.due) >= level
+      and good_on(bank.shelf(site, kind), journey.due) >= minimum
   }
 
   claim every other_site: Site, other_kind: Kind {
@@ -83,7 +90,7 @@ fn send_one(edit bank: Bank, site: Site, kind: Kind, route: ReturnRoute, level: 
   shelf = bank.stocks[site].shelves[kind]
   at = shelf.first_good_on(bank.today + route.shipping_days)
   oldest = try shelf.get(at)
-  if shelf.size - at <= level or oldest.expires - bank.today > route.days_left { return none }
+  if shelf.size - at <= minimum or oldest.expires - bank.today > route.days_left { return none }
   proof count_good_tail(bank.shelf(site, kind), at, bank.today + route.shipping_days)
   bank.ship(site, kind, at, route.to, route.shipping_days)
 }

@@ -4,7 +4,7 @@ import ./day_rules {
   awaits_exact_match, has_nothing_for, has_substitutes, is_dated_by_rule, is_substitution,
   shelf_size, travels_by_rule, treats_by_rule, units_answered, units_needed,
 }
-import ./dispatch
+import ./restocking
 import ./ledger { is_record, is_step }
 import ./network { Network }
 import ./policy { Policy }
@@ -13,7 +13,7 @@ import ./scenario { Scenario }
 import ./stock { Day, Kind, Unit }
 import ./timetable { Timetable }
 import ./urgent
-import ./world { Conditions, Patient, World }
+import ./world { Conditions, Patient, Seed, World }
 
 pub type Event =
   | collected(Unit)
@@ -42,7 +42,7 @@ pub fn Simulation.new(network: Network, policy: Policy, first_day: Day) -> Simul
 
 // Plays the whole scenario, with its warm-up. `on_day` sees each day's events, and the bank as that
 // day ends.
-pub fn run<E>(scenario: Scenario, policy: Policy, seed: Int, on_day: fn(Bank, [Event]) fails E) {
+pub fn run<E>(scenario: Scenario, policy: Policy, seed: Seed, on_day: fn(Bank, [Event]) fails E) {
   var world = World(scenario.network, scenario.closures, seed)
   var simulation = Simulation(scenario.network, policy, scenario.warm_up_day)
   for day in scenario.warm_up_day..=scenario.last_day {
@@ -146,7 +146,7 @@ fn Simulation.ship(edit self, is_closed: [Bool]) -> List<Event> {
   // Returns and urgent units go first, so that the center can allow for them.
   returned = returns.send_back(edit @bank, @policy, trips)
   urgently_sent = urgent.send(edit @bank, @network, @policy, is_closed)
-  restocked = dispatch.restock(edit @bank, @network, @policy, trips)
+  restocked = restocking.restock(edit @bank, @network, @policy, trips)
   journeys = returned + urgently_sent + restocked
   prove @bank.has_shipped(old @bank, journeys)
   proof ledger.shipments_are_a_step(journeys, old @bank, @bank)

@@ -20,7 +20,8 @@ pub data ClosureEntry is Json {
   days: PositiveCount = 1,
 }
 
-// On each day of its season that this road is open, it may close, for all its sites at once.
+// It may begin on any day of its season when it isn't already under way, and closes the roads of
+// all its sites at once. Closures can overlap, and each runs its own course.
 pub data Closure { sites: List<Site>, season: Season, chance_per_day: F64, days: Size }
 
 pub fn Closure.new(place: Str, entry: ClosureEntry, network: Network) -> Closure {
@@ -60,7 +61,7 @@ pub type World {
   weather: random.Rng,
 }
 
-pub fn World.new(network: Network, closures: [Closure], seed: Int) -> World {
+pub fn World.new(network: Network, closures: [Closure], seed: Seed) -> World {
   World {
     network,
     closures,

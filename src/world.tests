@@ -15,7 +15,7 @@ fn three_hospitals() -> Network {
 }
 
 // Day 0 is January 1.
-fn days(count: Size, seed: Int, closures: [Closure] = []) -> List<Conditions> {
+fn days(count: Size, seed: Seed, closures: [Closure] = []) -> List<Conditions> {
   network = three_hospitals()
   var world = World(network, closures, seed)
   List.filled_by(count, day => world.draw(day))

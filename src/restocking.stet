@@ -1,4 +1,4 @@
-// Decides what's shipped today.
+// Restocks the hospitals from the center. Returns and urgent units have their own modules.
 import ./bank { Bank, Journey, Site, center }
 import ./network { Network }
 import ./policy { Policy, Send }
@@ -69,8 +69,8 @@ fn fill_orders(
 
   claim bank.has_shipped(old bank, result)
 
-  var journeys = List<Journey>(), queue = Heap.of(orders, is_more_urgent)
-  while queue.pop(is_more_urgent) is some(order) {
+  var journeys = List<Journey>(), queue = Heap.of(orders, is_dealt_before)
+  while queue.pop(is_dealt_before) is some(order) {
     invariant every queued in queue.items() { is_ordered(old orders, queued.site, queued.arrival) }
 
     if order.fresh >= order.level or not trips.has(Trip { from: center, to: order.site }) {
@@ -80,7 +80,7 @@ fn fill_orders(
     at = order.pick(bank.stocks[center].shelves[kind]) else continue
     journey = bank.ship(center, kind, at, order.site, order.arrival - bank.today)
     journeys.push(journey)
-    queue.push(order.with_unit(journey.unit.expires), is_more_urgent)
+    queue.push(order.with_unit(journey.unit.expires), is_dealt_before)
   }
 
   journeys
@@ -126,7 +126,7 @@ fn Order.with_unit(self, expires: Day) -> Order {
 }
 
 // The shelf that's emptiest for its level comes first, and then the hospital that's farthest away.
-fn is_more_urgent(a: Order, b: Order) -> Bool {
+fn is_dealt_before(a: Order, b: Order) -> Bool {
   (a.usable * b.level, b.arrival, a.site) < (b.usable * a.level, a.arrival, b.site)
 }
 
