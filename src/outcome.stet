@@ -7,7 +7,8 @@ import ./simulation { Event }
 import ./stock { Kind }
 import ./world { Seed }
 
-// These count units, unless their names say otherwise.
+// These count units, unless their names say otherwise. Their names and order don't affect the
+// planner's CSV, whose columns are listed in `csv_numbers` in report.stet.
 pub type Measure =
   | collected
   | needed

@@ -78,35 +78,51 @@ pub fn by_type(scenario: Scenario, trials: [Trial]) -> Text {
 // Has a row of exact totals for each run, for those who want to do their own statistics.
 pub fn runs_as_csv(scenario: Scenario, trials: [Trial]) -> Text {
   var writer = csv.Writer.for_people(',', line_ending: :lf)
-  censuses: List<Text> = [
-    "opening_stocked", "opening_traveling", "closing_stocked", "closing_traveling",
-  ]
-  labels: List<Text> = ["policy", "seed"]
-  usual = Measure.all.filter(
-    measure => measure is not :urgent_by_road | :flights | :urgent_units | :urgent_out
-  )
-  urgent: List<Measure> = if scenario.has_urgent_rules() {
-    [:urgent_by_road, :flights, :urgent_units]
-  } else {
-    []
-  }
-
-  writer.write_row(labels + names(usual) + censuses + names(urgent))
+  has_urgent_rules = scenario.has_urgent_rules()
+  names = csv_numbers(trials[0].runs[0], has_urgent_rules).map(((name, _)) => "{name}")
+  writer.write_row(["policy"] + names)
 
   for trial in trials {
     for run in trial.runs {
-      numbers = [Int(run.seed)]
-        + usual.map(measure => run.total(measure))
-        + [run.opening.stocked, run.opening.traveling, run.closing.stocked, run.closing.traveling]
-        + urgent.map(measure => run.total(measure))
-      writer.write_row([trial.policy] + numbers.map(number => "{number}"))
+      numbers = csv_numbers(run, has_urgent_rules).map(((_, number)) => "{number}")
+      writer.write_row([trial.policy] + numbers)
     }
   }
 
   writer.take_text()
 }
 
-fn names(measures: [Measure]) -> List<Text> { measures.map(measure => "{measure.name}") }
+// A run's numbers, each with the name of its column. Planners' spreadsheets rely on these names and
+// on their order.
+fn csv_numbers(run: Outcome, has_urgent_rules: Bool) -> List<(Str, Int)> {
+  var numbers: List<(Str, Int)> = [
+    ("seed", Int(run.seed)),
+    ("collected", run.total(:collected)),
+    ("needed", run.total(:needed)),
+    ("short", run.total(:short)),
+    ("patients_short", run.total(:patients_short)),
+    ("uncovered_days", run.total(:uncovered_days)),
+    ("issued", run.total(:issued)),
+    ("substitutes", run.total(:substitutes)),
+    ("expired", run.total(:expired)),
+    ("shipments", run.total(:shipments)),
+    ("returned", run.total(:returned)),
+    ("scarce_issued", run.total(:scarce_issued)),
+    ("scarce_substitutes", run.total(:scarce_substitutes)),
+    ("scarce_expired", run.total(:scarce_expired)),
+    ("opening_stocked", run.opening.stocked),
+    ("opening_traveling", run.opening.traveling),
+    ("closing_stocked", run.closing.stocked),
+    ("closing_traveling", run.closing.traveling),
+  ]
+  if has_urgent_rules {
+    numbers.push(("urgent_by_road", run.total(:urgent_by_road)))
+    numbers.push(("flights", run.total(:flights)))
+    numbers.push(("urgent_units", run.total(:urgent_units)))
+  }
+
+  numbers
+}
 
 // Has a row for each group and policy. `counts` finds one group's counts in a run.
 fn breakdown(
