@@ -192,7 +192,7 @@ Proved of a whole day, for any network, policy, donations, patients and closures
 - Only a closed road at the far end makes a unit late, and a flight is never late.
 
 Proved of one step of the day:
-- The days to a hospital's next truck are counted to the first later weekday on its schedule (`days_to_next_trip`). Working out today's weekday, and the default `min_days_left` from that count, is only tested.
+- The days to a hospital's next truck are counted to the first later weekday on its schedule (`days_to_next`). Working out today's weekday, and the default `min_days_left` from that count, is only tested.
 - A unit is only returned as a rule of the policy says. A return leaves the shelf that day's level and its floor, in units that will outlast the trip (`send_back`).
 - On its turn for an urgent unit, a hospital gets the freshest at its first source that passes [the five tests](#urgent-supply), and gets nothing only if none does (`take_turn`). So no urgent unit goes to a shelf that has its floor, as test 3 counts it. That count leaves out some units, such as those behind a closed road.
 - A loan leaves the lender the `keep` that the borrower's rule gives for that source (`send_freshest`).

@@ -2,13 +2,13 @@
 import format
 import graph
 import json { Json }
-import time
 import ./bank { Site, center }
 import ./input { Count, Invalid, Name, rounding_error }
 import ./issuing { Reserve, no_reserve }
 import ./network { Network }
 import ./season { Season, all_year }
 import ./stock { Day, Kind }
+import ./weekday { Weekday, Weekdays, days_to_next, weekday_of }
 
 pub data PolicyEntry is Json {
   name: Name,
@@ -51,9 +51,6 @@ pub data ReturnRule is Json {
 }
 
 pub data ScheduleRule is Json { hospitals: Names? = none, weekdays: Weekdays }
-
-pub type Weekday = mon | tue | wed | thu | fri | sat | sun
-type Weekdays = List<Weekday> where it.size > 0, "can't be empty"
 
 pub data UrgentRule is Json {
   scope: format.Flat<Scope>,
@@ -146,28 +143,12 @@ pub fn SitePlan.min_days_left_on(self, kind: Kind, day: Day) -> Size {
   shelf = @shelves[kind]
 
   // Unless the rule says otherwise, it has to last until the eve of the next shipment.
-  days_left = shelf.target_on(day).min_days_left else (@days_to_next_trip(weekday_of(day)) - 1)
+  days_left = shelf.target_on(day).min_days_left else (days_to_next(@weekdays, weekday_of(day)) - 1)
 
   // A unit that's old enough to return doesn't count, so that a fresher one is sent to relieve it.
   route = shelf.return_route else return days_left
   max(days_left, route.days_left + 1)
 }
-
-// This goes by the schedule alone, since closures aren't foreseen.
-fn SitePlan.days_to_next_trip(self, today: Weekday) -> Int {
-  claim 1 <= result <= 7 and @weekdays.has(today.after(result))
-  claim every days in 1..result { not @weekdays.has(today.after(days)) }
-
-  for days in 1..7 {
-    if @weekdays.has(today.after(days)) { return days }
-  }
-
-  7
-}
-
-fn weekday_of(day: Day) -> Weekday { Weekday.all[time.Date.from_day_number(day).weekday() - 1] }
-
-fn Weekday.after(self, days: Size) -> Weekday { Weekday.all[(Int(self) + days) % 7] }
 
 // A shelf that no rule covers on this day isn't stocked.
 pub fn ShelfPlan.target_on(self, day: Day) -> Target {

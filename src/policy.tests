@@ -1,3 +1,4 @@
+import time
 import ./samples { city, north, o_neg, o_pos, sample, town }
 
 // Returns the level of each kind, at each site.
