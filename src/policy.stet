@@ -65,14 +65,17 @@ pub data SourceEntry is Json {
   keep: Count = 0,
 }
 
-// The level that the center keeps a hospital's shelf at. Only the units that have `min_days_left`
-// count toward it. That and `send` are none if the rule doesn't say.
-pub data Target {
+// What one stock rule says of one shelf. A field is none if the rule leaves it to its default.
+pub data StockSetting {
   season: Season = all_year,
-  units: Count,
+  level: Count,
   min_days_left: Size? = none,
   send: Send? = none,
 }
+
+// How the center stocks a shelf on one day. A unit only counts toward the level if it will have
+// `min_days_left` when that day's shipment is due.
+pub data Target { level: Count, min_days_left: Size, send: Send }
 
 // Where a hospital sends its spare units once they have `days_left` or fewer.
 pub data ReturnRoute { to: Site, days_left: Size, shipping_days: Size }
@@ -81,7 +84,7 @@ pub data ReturnRoute { to: Site, days_left: Size, shipping_days: Size }
 pub data Source { from: Site, shipping_days: Size, by_air: Bool, keep: Size }
 
 pub data ShelfPlan {
-  targets: List<Target> = [],
+  stock_settings: List<StockSetting> = [],
   return_route: ReturnRoute? = none,
   floor: Size = 0,             // Below this, the shelf asks for urgent units.
   sources: List<Source> = [],  // In order of preference.
@@ -138,26 +141,32 @@ pub fn Policy.new(entry: PolicyEntry, network: Network) -> Policy {
 
 pub fn SitePlan.is_scheduled_on(self, day: Day) -> Bool { @weekdays.has(weekday_of(day)) }
 
-// The days that a unit must have left when this day's shipment is due, to count toward the level.
-pub fn SitePlan.min_days_left_on(self, kind: Kind, day: Day) -> Size {
+pub fn SitePlan.target_on(self, kind: Kind, day: Day) -> Target {
   shelf = @shelves[kind]
+  StockSetting { level, min_days_left, send, .. } = shelf.setting_on(day)
 
-  // Unless the rule says otherwise, it has to last until the eve of the next shipment.
-  days_left = shelf.target_on(day).min_days_left else (days_to_next(@weekdays, weekday_of(day)) - 1)
+  // By default, a unit has to last until the eve of the next shipment. That goes by the schedule
+  // alone, since closures aren't foreseen.
+  days_left = min_days_left else (days_to_next(@weekdays, weekday_of(day)) - 1)
 
-  // A unit that's old enough to return doesn't count, so that a fresher one is sent to relieve it.
-  route = shelf.return_route else return days_left
-  max(days_left, route.days_left + 1)
+  match shelf.return_route {
+    none => Target { level, min_days_left: days_left, send: send else :oldest }
+
+    // A unit that's old enough to return doesn't count, so that a fresher one is sent to relieve
+    // it. The center's oldest units would come straight back.
+    some(route) => Target {
+      level,
+      min_days_left: max(days_left, route.days_left + 1),
+      send: send else :freshest,
+    }
+  }
 }
 
-// A shelf that no rule covers on this day isn't stocked.
-pub fn ShelfPlan.target_on(self, day: Day) -> Target {
-  @targets.last_where(target => target.season.has(day)) else Target { units: 0 }
-}
+pub fn ShelfPlan.level_on(self, day: Day) -> Count { @setting_on(day).level }
 
-// The oldest units would come straight back from a shelf that makes returns.
-pub fn ShelfPlan.send_on(self, day: Day) -> Send {
-  @target_on(day).send else (if @return_route is none { :oldest } else { :freshest })
+// The last rule that's in season wins. A shelf that has none isn't stocked.
+fn ShelfPlan.setting_on(self, day: Day) -> StockSetting {
+  @stock_settings.last_where(setting => setting.season.has(day)) else StockSetting { level: 0 }
 }
 
 fn Policy.add_stock_rule(edit self, place: Str, rule: StockRule, network: Network) {
@@ -166,9 +175,9 @@ fn Policy.add_stock_rule(edit self, place: Str, rule: StockRule, network: Networ
     units = (demand * (1.0 - rounding_error)).ceil().to_int(0, 1_000_000)
       else fail Invalid { place, reason: "it asks for over a million units on one shelf" }
 
-    @sites[site].shelves[kind].targets.push(Target {
+    @sites[site].shelves[kind].stock_settings.push(StockSetting {
       season: rule.season,
-      units: max(units, rule.units),
+      level: max(units, rule.units),
       min_days_left: rule.min_days_left,
       send: rule.send,
     })

@@ -4,7 +4,7 @@ import ./samples { city, north, o_neg, o_pos, sample, town }
 // Returns the level of each kind, at each site.
 fn levels(rules: Str, day: Day = 0) -> List<List<Count>> {
   policy = sample("\"stock\": [{rules}]").policies[0]
-  policy.sites.map(site => site.shelves.map(shelf => shelf.target_on(day).units))
+  policy.sites.map(site => site.shelves.map(shelf => shelf.level_on(day)))
 }
 
 fn mistake(rules: Str) -> Text {
@@ -41,7 +41,7 @@ test "the last rule that's in season wins" {
 // Returns what North's O- needs on each day of a week, from a Thursday.
 fn days_left_for(rules: Str) -> List<Size> {
   plan = sample(rules).policies[0].sites[north]
-  List.filled_by(7, day => plan.min_days_left_on(o_neg, day))
+  List.filled_by(7, day => plan.target_on(o_neg, day).min_days_left)
 }
 
 const twice_a_week = `"schedule": [{"weekdays": ["thu", "mon"]}]`
@@ -65,7 +65,7 @@ test "a given min_days_left ignores the schedule, and a return rule can ask for 
 test "the next truck may be past the end of the calendar" {
   friday = (time.Date.read("9999-12-31") else panic("that's a date")).day_number()
   plan = sample(`"stock": [{}], ` + twice_a_week).policies[0].sites[north]
-  expect plan.min_days_left_on(o_neg, friday) == 2
+  expect plan.target_on(o_neg, friday).min_days_left == 2
 }
 
 test "a stock rule with a mistake is refused" {
@@ -130,7 +130,7 @@ test "a shelf that makes returns is sent the freshest units, unless its rule say
   sites = sample(
     `"stock": [{}, {"hospitals": ["Town"], "send": "oldest"}], "returns": [{"to": "City", "days_left": 5}]`
   ).policies[0].sites
-  expect [city, town, north].map(site => sites[site].shelves[o_neg].send_on(0))
+  expect [city, town, north].map(site => sites[site].target_on(o_neg, 0).send)
     == [:oldest, :oldest, :freshest]
 }
 

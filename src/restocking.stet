@@ -92,13 +92,13 @@ fn open_orders(bank: Bank, network: Network, policy: Policy, kind: Kind) -> List
   var orders = List<Order>()
   for site, facility in network.sites {
     shelf = bank.stocks[site].shelves[kind]
-    plan = policy.sites[site].shelves[kind]
+    target = policy.sites[site].target_on(kind, bank.today)
     arrival = bank.today + facility.shipping_days
-    fresh_until = arrival + policy.sites[site].min_days_left_on(kind, bank.today)
+    fresh_until = arrival + target.min_days_left
     orders.push(Order {
       site,
-      level: plan.target_on(bank.today).units,
-      send: plan.send_on(bank.today),
+      level: target.level,
+      send: target.send,
       arrival,
       fresh_until,
       usable: shelf.count_good_on(arrival),

@@ -21,7 +21,7 @@ spec fn was_spare(journey: Journey, bank: Bank, policy: Policy) -> Bool {
   policy.sites.get(journey.from) is some(plan)
     and plan.shelves.get(journey.unit.kind) is some(shelf)
     and good_on(bank.shelf(journey.from, journey.unit.kind), journey.due)
-      >= max(shelf.target_on(bank.today).units, shelf.floor)
+      >= max(shelf.level_on(bank.today), shelf.floor)
 }
 
 spec fn is_sound(journey: Journey, bank: Bank, policy: Policy, trips: Set<Trip>) -> Bool {
@@ -46,7 +46,7 @@ pub fn send_back(edit bank: Bank, policy: Policy, trips: Set<Trip>) -> List<Jour
     for kind, shelf in plan.shelves {
       route = shelf.return_route else continue
       if not trips.has(Trip { from: site, to: route.to }) { continue }
-      minimum = max(shelf.target_on(bank.today).units, shelf.floor)
+      minimum = max(shelf.level_on(bank.today), shelf.floor)
       while send_one(edit bank, site, kind, route, minimum) is some(sent) { journeys.push(sent) }
     }
   }
