@@ -3,7 +3,9 @@ import json { Json }
 import time
 import ./input { Count, Invalid, PositiveCount, check_distinct }
 import ./network { HospitalEntry, Network, ProductEntry }
-import ./policy { Policy, PolicyEntry }
+import ./policy { Policy }
+import ./policy_file { PolicyEntry }
+import ./policy_resolver
 import ./stock { Day }
 import ./world { Closure, ClosureEntry }
 
@@ -45,7 +47,7 @@ pub fn Scenario.read(source: [u8]) -> Scenario {
   network = Network(file.products, file.hospitals)
   var closures = List<Closure>()
   for index, entry in file.closures { closures.push(Closure("closures[{index}]", entry, network)) }
-  policies = file.policies.map(entry => Policy(entry, network))
+  policies = file.policies.map(entry => policy_resolver.resolve(entry, network))
 
   Scenario {
     warm_up_day,
