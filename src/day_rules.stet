@@ -57,7 +57,7 @@ spec fn need(patient: Patient, site: Site, kind: Kind) -> Int {
 
 // Whether the table, and this hospital's own reserves, let a patient there have this unit today,
 // when `as_fresh` others on its shelf are at least as fresh.
-spec fn would_allow(
+pub spec fn would_allow(
   bank: Bank,
   policy: Policy,
   site: Site,
@@ -84,37 +84,6 @@ pub spec fn count_as_fresh(bank: Bank, site: Site, unit: Unit) -> Int {
 pub spec fn has_nothing_for(bank: Bank, policy: Policy, site: Site, wanted: Kind) -> Bool {
   every unit: Unit {
     if bank.copies_at(site, unit) > 0 { not is_allowed(bank, policy, site, wanted, unit) }
-  }
-}
-
-// Whether losing this unit would leave a hospital nothing for some type of patient that may come
-// there, and that it can serve now.
-pub spec fn is_last_cover(
-  bank: Bank,
-  network: Network,
-  policy: Policy,
-  site: Site,
-  unit: Unit,
-) -> Bool {
-  network.sites.get(site) is some(facility) and any demand in facility.demand {
-    demand.patients_per_day > 0.0 and is_last_for(bank, policy, site, demand.kind, unit)
-  }
-}
-
-// Losing a unit that's held can matter too, since an older one is then held in its place.
-pub spec fn is_last_for(bank: Bank, policy: Policy, site: Site, wanted: Kind, unit: Unit) -> Bool {
-  not has_nothing_for(bank, policy, site, wanted) and every other: Unit {
-    lost = Int(unit.kind == other.kind and unit.expires >= other.expires)
-    if bank.copies_at(site, other) > Int(other == unit) {
-      not would_allow(
-        bank,
-        policy,
-        site,
-        wanted,
-        other,
-        count_as_fresh(bank, site, other) - 1 - lost,
-      )
-    }
   }
 }
 

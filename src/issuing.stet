@@ -67,39 +67,8 @@ pub fn Rules.choose(self, stock: Stock, wanted: Kind) -> Unit? {
   best
 }
 
-// Whether a patient may have the oldest unit of this kind, once its freshest `lent` units are gone.
-pub spec fn Rules.has_for(self, stock: Stock, wanted: Kind, kind: Kind, lent: Int) -> Bool {
-  kind < stock.shelves.size
-    and stock.shelves[kind].size > lent
-    and stock.shelves[kind].units().first() is some(oldest)
-    and @allow(wanted, oldest, stock.shelves[kind].size - lent - 1)
-}
-
-pub spec fn Rules.would_run_out(self, stock: Stock, wanted: Kind, kind: Kind) -> Bool {
-  @has_for(stock, wanted, kind, 0)
-    and every other: Kind { not @has_for(stock, wanted, other, Int(other == kind)) }
-}
-
-// Whether the stock has something for a patient, and wouldn't without its freshest of this kind.
-pub fn Rules.relies_on(self, stock: Stock, wanted: Kind, kind: Kind) -> Bool {
-  claim result == @would_run_out(stock, wanted, kind)
-
-  usable = ([wanted] + @table.substitutes[wanted]).filter(other => @offers(stock, wanted, other))
-  usable.has(kind)
-    and usable.all(other => other == kind)
-    and not @offers(stock, wanted, kind, lent: 1)
-}
-
-// Whether a shelf has a unit for a patient who accepts its kind, once its freshest `lent` are gone.
-fn Rules.offers(self, stock: Stock, wanted: Kind, kind: Kind, lent: Size = 0) -> Bool {
-  left = stock.shelves[kind].size - lent
-  left > 0
-    and stock.shelves[kind].get(0) is some(oldest)
-    and (kind == wanted or not @reserves[kind].holds_oldest(left, oldest.expires - @today))
-}
-
 // Whether the oldest unit on a shelf of this size is held. If it is, so are all the others.
-fn Reserve.holds_oldest(self, shelf_size: Int, days_left: Int) -> Bool {
+pub fn Reserve.holds_oldest(self, shelf_size: Int, days_left: Int) -> Bool {
   if @last_units is some(held) and shelf_size > held { return false }
   if @until_days_left is some(limit) { days_left > limit } else { true }
 }

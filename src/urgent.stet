@@ -1,11 +1,10 @@
 // Brings shelves up to their floors without waiting for the schedule, from a neighbor or by air.
 import ./bank { Bank, Journey, Mode, Site }
-import ./day_rules { count_as_fresh, has_nothing_for, is_last_cover, is_last_for }
-import ./issuing { Rules }
+import ./lender_cover { keeps_cover, uncovers, uncovers_by_rule }
 import ./network { Network }
 import ./policy { Policy, Source }
 import ./shelf { good_on }
-import ./stock { Day, Kind, Unit }
+import ./stock { Day, Kind }
 
 // What today's urgent units of one kind go by.
 data Supply { network: read Network, policy: read Policy, is_closed: [Bool], kind: Kind }
@@ -30,17 +29,6 @@ pub spec fn is_by_rule(journey: Journey, policy: Policy, today: Day, is_closed: 
 spec fn keeps_floors(before: Bank, bank: Bank, policy: Policy) -> Bool {
   every site: Site, kind: Kind {
     bank.shelf(site, kind).size >= min(before.shelf(site, kind).size, floor_of(policy, site, kind))
-  }
-}
-
-// Whether each site can still serve every type of patient that it sees, and could serve before.
-spec fn keeps_cover(before: Bank, bank: Bank, network: Network, policy: Policy) -> Bool {
-  every site, facility in network.sites {
-    every demand in facility.demand {
-      if demand.patients_per_day > 0.0 and has_nothing_for(bank, policy, site, demand.kind) {
-        has_nothing_for(before, policy, site, demand.kind)
-      }
-    }
   }
 }
 
@@ -76,7 +64,7 @@ spec fn Supply.passes(self, bank: Bank, to: Site, source: Source) -> Bool {
       < floor_of(@policy, to, @kind)
     and good_on(bank.shelf(from, @kind), due) > max(source.keep, floor_of(@policy, from, @kind))
     and bank.shelf(from, @kind).last() is some(freshest)
-    and not is_last_cover(bank, @network, @policy, from, freshest)
+    and not uncovers_by_rule(bank, @network, @policy, from, freshest)
 }
 
 // How many of these journeys count toward a site's floor, for a unit that would be due on this day.
@@ -245,7 +233,7 @@ fn Supply.send_freshest(self, edit bank: Bank, to: Site, source: Source) -> Jour
   freshest = bank.stocks[source.from].shelves[@kind].size - 1
   mode = if source.by_air { Mode.flown } else { Mode.rushed }
   journey = bank.ship(source.from, @kind, freshest, to, source.shipping_days, mode)
-  proof only_last_uncovers(old bank, bank, @policy, journey)
+  proof lender_cover.rule_foresees_running_out(old bank, bank, @policy, journey)
   journey
 }
 
@@ -260,94 +248,7 @@ fn Supply.may_send(self, bank: Bank, to: Site, request: Request) -> Bool {
     and (by_air or not (@is_closed[from] or @is_closed[to]))
     and bank.stocks[to].shelves[@kind].count_good_on(due) + request.coming < @floor(to)
     and bank.stocks[from].shelves[@kind].count_good_on(due) > max(keep, @floor(from))
-    and not @would_uncover(bank, from)
+    and not uncovers(bank, @network, @policy, from, @kind)
 }
 
 fn Supply.floor(self, site: Site) -> Size { @policy.sites[site].shelves[@kind].floor }
-
-// Whether lending its freshest unit would leave a site nothing for a type of patient that it sees.
-fn Supply.would_uncover(self, bank: Bank, site: Site) -> Bool {
-  claim if bank.shelf(site, @kind).last() is some(freshest) {
-    result == is_last_cover(bank, @network, @policy, site, freshest)
-  }
-
-  // Any patient who may have a unit on a shelf may have the oldest. So a loan only matters if it
-  // takes that unit, or makes it one of the last that the reserve holds.
-  reserves = @policy.sites[site].reserves
-  left = bank.stocks[site].shelves[@kind].size - 1
-  proof oldest_units_tell_cover(bank, @policy, site, @kind)
-  if left > 0 and reserves[@kind].last_units != left { return false }
-
-  rules = Rules { table: bank.table, reserves, today: bank.today }
-  @network.sites[site].demand.any(
-    demand => demand.patients_per_day > 0.0
-      and rules.relies_on(bank.stocks[site], demand.kind, @kind)
-  )
-}
-
-// To judge a lender's cover, it's enough to look at the oldest unit on each of its shelves.
-proof fn oldest_units_tell_cover(bank: Bank, policy: Policy, site: Site, kind: Kind) {
-  require site < bank.stocks.size and site < policy.sites.size
-
-  spec units = bank.shelf(site, kind)
-  spec stock = bank.stocks[site]
-  spec rules = Rules { table: bank.table, reserves: policy.sites[site].reserves, today: bank.today }
-  claim if units.last() is some(freshest) {
-    every wanted: Kind {
-      is_last_for(bank, policy, site, wanted, freshest) == rules.would_run_out(stock, wanted, kind)
-    }
-  }
-
-  prove every other: Kind {
-    if bank.shelf(site, other).first() is some(oldest) {
-      oldest.kind == other
-        and bank.copies_at(site, oldest) > 0
-        and count_as_fresh(bank, site, oldest) == bank.shelf(site, other).size
-    }
-  }
-
-  if units.last() is some(freshest) {
-    prove freshest.kind == kind
-    prove every other: Unit {
-      if stock.copies(other) > 0 {
-        bank.shelf(site, other.kind).first() is some(oldest)
-          and oldest.expires <= other.expires
-          and (other.kind != kind or other.expires <= freshest.expires)
-      }
-    }
-
-    prove if units.size > 1 { bank.copies_at(site, units[0]) > Int(units[0] == freshest) }
-    prove every other: Unit {
-      if units.size == 1 and other.kind == kind { stock.copies(other) == Int(other == freshest) }
-    }
-
-    prove every wanted: Kind, other: Kind {
-      if is_last_for(bank, policy, site, wanted, freshest) {
-        not rules.has_for(stock, wanted, other, Int(other == kind))
-      }
-    }
-
-    prove every wanted: Kind {
-      if is_last_for(bank, policy, site, wanted, freshest) { rules.has_for(stock, wanted, kind, 0) }
-    }
-  }
-}
-
-// `is_last_for` foresees every type of patient that a loan really leaves with nothing.
-proof fn only_last_uncovers(before: Bank, bank: Bank, policy: Policy, journey: Journey) {
-  spec lent = journey.unit
-
-  require bank.has_shipped(before, [journey])
-  require every site: Site, unit: Unit {
-    count_as_fresh(bank, site, unit)
-      == count_as_fresh(before, site, unit)
-        - Int(site == journey.from and unit.kind == lent.kind and lent.expires >= unit.expires)
-  }
-
-  claim every site: Site, wanted: Kind {
-    if has_nothing_for(bank, policy, site, wanted)
-        and not has_nothing_for(before, policy, site, wanted) {
-      site == journey.from and is_last_for(before, policy, site, wanted, lent)
-    }
-  }
-}
