@@ -52,6 +52,10 @@ pub type Bank {
 // How many times this site stocks this unit, which is never more than once.
 pub spec fn Bank.copies_at(self, site: Site, unit: Unit) -> Int { site_copies(@stocks, site, unit) }
 
+pub spec fn Bank.others_as_fresh(self, site: Site, unit: Unit) -> Int {
+  if site < @stocks.size { @stocks[site].others_as_fresh(unit) } else { 0 }
+}
+
 pub spec fn Bank.shelf(self, site: Site, kind: Kind) -> [Unit] {
   if site < @stocks.size and kind < @stocks[site].shelves.size {
     @stocks[site].shelves[kind].units()
@@ -139,7 +143,7 @@ pub fn Bank.issue(edit self, site: Site, wanted: Kind, reserves: [Reserve]) -> U
     Rules { table: @table, reserves, today: @today }.allow(
       wanted,
       given,
-      (old @stocks)[site].as_fresh_as(given),
+      (old @stocks)[site].others_as_fresh(given),
     )
   }
 
@@ -167,7 +171,7 @@ pub fn Bank.issue(edit self, site: Site, wanted: Kind, reserves: [Reserve]) -> U
   claim every unit: Unit {
     rules = Rules { table: @table, reserves, today: @today }
     stock = (old @stocks)[site]
-    if stock.copies(unit) > 0 and rules.allow(wanted, unit, stock.as_fresh_as(unit)) {
+    if stock.copies(unit) > 0 and rules.allow(wanted, unit, stock.others_as_fresh(unit)) {
       result is some(given) and not comes_before(unit, given, wanted)
     }
   }

@@ -56,29 +56,24 @@ spec fn need(patient: Patient, site: Site, kind: Kind) -> Int {
 }
 
 // Whether the table, and this hospital's own reserves, let a patient there have this unit today,
-// when `as_fresh` others on its shelf are at least as fresh.
+// when its shelf has this many others that are at least as fresh.
 pub spec fn would_allow(
   bank: Bank,
   policy: Policy,
   site: Site,
   wanted: Kind,
   unit: Unit,
-  as_fresh: Int,
+  others_as_fresh: Int,
 ) -> Bool {
   policy.sites.get(site) is some(plan)
     and Rules { table: bank.table, reserves: plan.reserves, today: bank.today }.allow(
-      wanted, unit, as_fresh,
+      wanted, unit, others_as_fresh,
     )
 }
 
-// The same, for a unit that's on its shelf now.
+// The same, going by what's on that shelf now.
 spec fn is_allowed(bank: Bank, policy: Policy, site: Site, wanted: Kind, unit: Unit) -> Bool {
-  would_allow(bank, policy, site, wanted, unit, count_as_fresh(bank, site, unit) - 1)
-}
-
-// How many units of this one's kind a site has that are at least as fresh, with it if it's there.
-pub spec fn count_as_fresh(bank: Bank, site: Site, unit: Unit) -> Int {
-  good_on(bank.shelf(site, unit.kind), unit.expires)
+  would_allow(bank, policy, site, wanted, unit, bank.others_as_fresh(site, unit))
 }
 
 pub spec fn has_nothing_for(bank: Bank, policy: Policy, site: Site, wanted: Kind) -> Bool {
@@ -87,14 +82,16 @@ pub spec fn has_nothing_for(bank: Bank, policy: Policy, site: Site, wanted: Kind
   }
 }
 
-// A patient's unit was in date and allowed, and no better one is left at their hospital. If they
-// went short, nothing that's allowed is left there. `bank` is from later on the same day. So unless
-// a substitute was near its expiry, its shelf still has the last units that its reserve holds.
+// A patient's unit was in date and allowed, and neither it nor a better one is left at their
+// hospital. If they went short, nothing that's allowed is left there. `bank` is from later on the
+// same day. So unless a substitute was near its expiry, its shelf still has the last units that its
+// reserve holds.
 pub spec fn treats_by_rule(event: Event, bank: Bank, policy: Policy) -> Bool {
   opaque
   match event {
     :issued(site, wanted, given) => given.expires >= bank.today
-      and would_allow(bank, policy, site, wanted, given, count_as_fresh(bank, site, given))
+      and bank.copies_at(site, given) == 0
+      and is_allowed(bank, policy, site, wanted, given)
       and every left: Unit {
         if bank.copies_at(site, left) > 0 and is_allowed(bank, policy, site, wanted, left) {
           not comes_before(left, given, wanted)
@@ -168,9 +165,10 @@ pub proof fn issue_keeps_rules(
     }
   }
 
-  claim would_allow(bank, policy, site, wanted, given, count_as_fresh(bank, site, given))
+  claim bank.copies_at(site, given) == 0 and is_allowed(bank, policy, site, wanted, given)
   claim every other: Site, unit: Unit {
-    count_as_fresh(bank, other, unit) <= count_as_fresh(before, other, unit)
+    good_on(bank.shelf(other, unit.kind), unit.expires)
+      <= good_on(before.shelf(other, unit.kind), unit.expires)
   }
 
   prove every other: Site, unit: Unit {
@@ -178,14 +176,14 @@ pub proof fn issue_keeps_rules(
   }
 
   prove every other: Site, unit: Unit {
-    count_as_fresh(bank, other, unit)
-      == count_as_fresh(before, other, unit)
+    good_on(bank.shelf(other, unit.kind), unit.expires)
+      == good_on(before.shelf(other, unit.kind), unit.expires)
         - Int(other == site and unit.kind == given.kind and given.expires >= unit.expires)
   }
 
   prove every unit: Unit {
     if unit.kind == given.kind and unit.expires <= given.expires {
-      count_as_fresh(before, site, unit) == before.shelf(site, given.kind).size
+      good_on(before.shelf(site, unit.kind), unit.expires) == before.shelf(site, given.kind).size
     }
   }
 }

@@ -17,20 +17,20 @@ pub spec fn Compatibility.accepts(self, wanted: Kind, given: Kind) -> Bool {
   given == wanted or (wanted < @substitutes.size and @substitutes[wanted].has(given))
 }
 
-spec fn is_released(reserves: [Reserve], unit: Unit, as_fresh: Int, today: Day) -> Bool {
+spec fn is_released(reserves: [Reserve], unit: Unit, others_as_fresh: Int, today: Day) -> Bool {
   reserves.get(unit.kind) is some(reserve)
-    and ((reserve.last_units is some(held) and as_fresh >= held)
+    and ((reserve.last_units is some(held) and others_as_fresh >= held)
       or (reserve.until_days_left is some(days_left) and unit.expires <= today + days_left))
 }
 
 // What a hospital goes by on one day. `reserves` has an entry for each kind.
 pub data Rules { table: read Compatibility, reserves: [Reserve], today: Day }
 
-// Whether both the table and the policy let this patient have this unit, when `as_fresh` others on
-// its shelf are at least as fresh.
-pub spec fn Rules.allow(self, wanted: Kind, unit: Unit, as_fresh: Int) -> Bool {
+// Whether both the table and the policy let this patient have this unit, when its shelf has this
+// many others that are at least as fresh.
+pub spec fn Rules.allow(self, wanted: Kind, unit: Unit, others_as_fresh: Int) -> Bool {
   unit.kind == wanted
-    or (@table.accepts(wanted, unit.kind) and is_released(@reserves, unit, as_fresh, @today))
+    or (@table.accepts(wanted, unit.kind) and is_released(@reserves, unit, others_as_fresh, @today))
 }
 
 // Exact matches come before substitutes, and then the earliest expiry comes first.
@@ -44,12 +44,12 @@ pub fn Rules.choose(self, stock: Stock, wanted: Kind) -> Unit? {
   claim if result is some(chosen) {
     stock.copies(chosen) > 0
       and stock.shelves[chosen.kind].units().first() == chosen
-      and @allow(wanted, chosen, stock.as_fresh_as(chosen))
+      and @allow(wanted, chosen, stock.others_as_fresh(chosen))
   }
 
   // Nothing is chosen only if nothing is allowed, and nothing that's allowed is better.
   claim every unit: Unit {
-    if stock.copies(unit) > 0 and @allow(wanted, unit, stock.as_fresh_as(unit)) {
+    if stock.copies(unit) > 0 and @allow(wanted, unit, stock.others_as_fresh(unit)) {
       result is some(chosen) and not comes_before(unit, chosen, wanted)
     }
   }

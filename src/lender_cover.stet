@@ -1,13 +1,14 @@
 // Whether a loan leaves its lender covered, which is the last of the five tests for an urgent unit.
 //
-// The file has three parts. The rule, whose names end in `_by_rule`, speaks of every unit that the
-// lender has. The code has the same names without that ending, and only looks at the oldest unit on
-// each shelf. The last part only serves the proofs that link them.
+// The file has three parts. The rule is `uncovers_by_rule`, which speaks of every unit that the
+// lender has. The code is `uncovers`, which only looks at the oldest unit on each shelf. The last
+// part only serves the proofs that link them.
 import ./bank { Bank, Journey, Site }
-import ./day_rules { count_as_fresh, has_nothing_for, would_allow }
+import ./day_rules { has_nothing_for, would_allow }
 import ./issuing { Rules }
 import ./network { Network }
 import ./policy { Policy }
+import ./shelf { good_on }
 import ./stock { Kind, Stock, Unit }
 
 // The rule.
@@ -32,14 +33,7 @@ spec fn runs_out_by_rule(bank: Bank, policy: Policy, site: Site, wanted: Kind, u
   not has_nothing_for(bank, policy, site, wanted) and every other: Unit {
     lost = Int(unit.kind == other.kind and unit.expires >= other.expires)
     if bank.copies_at(site, other) > Int(other == unit) {
-      not would_allow(
-        bank,
-        policy,
-        site,
-        wanted,
-        other,
-        count_as_fresh(bank, site, other) - 1 - lost,
-      )
+      not would_allow(bank, policy, site, wanted, other, bank.others_as_fresh(site, other) - lost)
     }
   }
 }
@@ -136,7 +130,7 @@ proof fn oldest_units_agree_with_rule(bank: Bank, policy: Policy, site: Site, ki
     if bank.shelf(site, other).first() is some(oldest) {
       oldest.kind == other
         and bank.copies_at(site, oldest) > 0
-        and count_as_fresh(bank, site, oldest) == bank.shelf(site, other).size
+        and good_on(bank.shelf(site, oldest.kind), oldest.expires) == bank.shelf(site, other).size
     }
   }
 
@@ -175,8 +169,8 @@ pub proof fn rule_foresees_running_out(before: Bank, bank: Bank, policy: Policy,
 
   require bank.has_shipped(before, [journey])
   require every site: Site, unit: Unit {
-    count_as_fresh(bank, site, unit)
-      == count_as_fresh(before, site, unit)
+    good_on(bank.shelf(site, unit.kind), unit.expires)
+      == good_on(before.shelf(site, unit.kind), unit.expires)
         - Int(site == journey.from and unit.kind == lent.kind and lent.expires >= unit.expires)
   }
 

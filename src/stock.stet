@@ -23,9 +23,12 @@ pub spec fn Stock.copies(self, unit: Unit) -> Int {
   if unit.kind < @shelves.size { copies_in(@shelves[unit.kind].units(), unit) } else { 0 }
 }
 
-// How many others on a stocked unit's shelf are at least as fresh as it is.
-pub spec fn Stock.as_fresh_as(self, unit: Unit) -> Int {
-  if unit.kind < @shelves.size { good_on(@shelves[unit.kind].units(), unit.expires) - 1 } else { 0 }
+// How many units on this one's shelf are at least as fresh as it is. The unit itself never counts,
+// whether it's still there or not.
+pub spec fn Stock.others_as_fresh(self, unit: Unit) -> Int {
+  shelf = @shelves.get(unit.kind) else return 0
+  itself = Int(@copies(unit) > 0)
+  good_on(shelf.units(), unit.expires) - itself
 }
 
 pub fn Stock.new(kind_count: Size) -> Stock {
