@@ -105,6 +105,11 @@ spec fn is_in_date(stock: Stock, today: Day) -> Bool {
   }
 }
 
+// The shelf's freshest `last_units`, or all of it if the reserve gives no number.
+spec fn last_units_on(shelf: [Unit], reserve: Reserve) -> [Unit] {
+  shelf[max(shelf.size - (reserve.last_units else shelf.size), 0)..]
+}
+
 pub fn Bank.new(today: Day, take table: Compatibility, site_count: Size) -> Bank {
   stocks = List.filled(site_count, Stock(table.substitutes.size))
   Bank { today, table, stocks }
@@ -139,12 +144,24 @@ pub fn Bank.issue(edit self, site: Site, wanted: Kind, reserves: [Reserve]) -> U
       == (old self).copies_at(other, unit) - Int(other == site and result == unit)
   }
 
+  // The unit is of the patient's own type, or is one that the table accepts and no reserve holds.
   claim if result is some(given) {
     Rules { table: @table, reserves, today: @today }.allow(
       wanted,
       given,
       (old @stocks)[site].others_as_fresh(given),
     )
+  }
+
+  // A patient of another type leaves a shelf all the units that were held on it. The claim above is
+  // about the unit that goes, and this one is about those that stay. It finds them by their places
+  // on the shelf, so that it would catch a mistake in how `Rules.allow` counts.
+  claim every kind, reserve in reserves {
+    every unit in last_units_on((old self).shelf(site, kind), reserve) {
+      kind == wanted
+        or (reserve.until_days_left is some(limit) and unit.expires - @today <= limit)
+        or @shelf(site, kind).has(unit)
+    }
   }
 
   // It takes the oldest unit of one shelf.
@@ -154,16 +171,6 @@ pub fn Bank.issue(edit self, site: Site, wanted: Kind, reserves: [Reserve]) -> U
       shelf.first() == given and @shelf(other, kind) == shelf.without(0)
     } else {
       @shelf(other, kind) == shelf
-    }
-  }
-
-  // A patient of another type leaves a shelf all the units that were held on it.
-  claim every kind, reserve in reserves {
-    shelf = (old self).shelf(site, kind)
-    every unit in shelf[max(shelf.size - (reserve.last_units else shelf.size), 0)..] {
-      kind == wanted
-        or (reserve.until_days_left is some(limit) and unit.expires - @today <= limit)
-        or @shelf(site, kind).has(unit)
     }
   }
 
@@ -262,7 +269,6 @@ pub fn Bank.ship(
     and result.to == to
     and result.due == @today + days
     and result.mode == mode
-  claim @traveling == old @traveling + [result] and (old @stocks)[from].copies(result.unit) > 0
   claim @has_shipped(old self, [result])
   claim result.unit.kind == kind and (old self).shelf(from, kind).get(at) == result.unit
   claim @shelf(from, kind) == (old self).shelf(from, kind).without(at)

@@ -65,20 +65,20 @@ fn send_one(
 ) -> Journey? {
   require site < bank.stocks.size and kind < bank.stocks[site].shelves.size
 
-  // A return never takes a shelf below its minimum, and isn't sent only to expire on the way.
-  claim match result {
-    some(journey) =>
-      bank.stocks[site].shelves[kind].size >= minimum and journey.due <= journey.unit.expires
-    none => identical(bank, old bank)
+  // A return isn't sent only to expire on the way, and leaves the shelf its minimum, in units that
+  // will outlast the trip.
+  claim if result is some(journey) {
+    journey.due <= journey.unit.expires and good_on(bank.shelf(site, kind), journey.due) >= minimum
   }
 
-  claim if result is some(journey) {
-    bank.has_shipped(old bank, [journey])
+  // All that happens is that one unit goes by this route, or none does.
+  claim match result {
+    some(journey) => bank.has_shipped(old bank, [journey])
       and (journey.from, journey.unit.kind, journey.to) == (site, kind, route.to)
       and journey.mode is :ordinary
       and journey.due == bank.today + route.shipping_days
       and journey.unit.expires <= bank.today + route.days_left
-      and good_on(bank.shelf(site, kind), journey.due) >= minimum
+    none => identical(bank, old bank)
   }
 
   claim every other_site: Site, other_kind: Kind {

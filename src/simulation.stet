@@ -234,11 +234,15 @@ fn Simulation.issue(edit self, patient: Patient, edit events: List<Event>) -> Si
   // An exact match that came after a substitute could take a unit that had been counted as held.
   proved require not (has_substitutes(events) and awaits_exact_match(@bank, patient))
 
+  // The planner's rules: each patient is treated by the table and the reserves, and the events
+  // record what the bank did.
   claim every event in events { treats_by_rule(event, @bank, @policy) }
   claim every start: Bank {
     if is_step(old events, start, old @bank) { is_step(events, start, @bank) }
   }
 
+  // The planner's rules: a patient gets no more than they need, each unit counts for them, and they
+  // only get less if nothing is left for them.
   claim result <= patient.units
   claim every site: Site, kind: Kind {
     units_answered(events, site, kind) - units_answered(old events, site, kind)
@@ -247,11 +251,14 @@ fn Simulation.issue(edit self, patient: Patient, edit events: List<Event>) -> Si
 
   claim if result < patient.units { has_nothing_for(@bank, @policy, patient.site, patient.kind) }
 
-  // The patient's own shelf is emptied before they get a substitute.
+  // The planner's rule: the patient's own shelf is emptied before they get a substitute.
   spec exact = shelf_size(old @bank, patient.site, patient.kind)
   claim result >= min(patient.units, exact)
-  claim has_substitutes(events) == (has_substitutes(old events) or result > exact)
   claim shelf_size(@bank, patient.site, patient.kind) == max(exact - result, 0)
+
+  // The rest only serve the proof of `treat`, which needs to know when substitutes began, that an
+  // empty shelf stays empty, and which events were added.
+  claim has_substitutes(events) == (has_substitutes(old events) or result > exact)
   claim every site: Site, kind: Kind {
     shelf_size(@bank, site, kind) <= shelf_size(old @bank, site, kind)
   }
@@ -275,13 +282,17 @@ fn Simulation.issue(edit self, patient: Patient, edit events: List<Event>) -> Si
 
 // Returns none if the hospital has nothing that the patient may have.
 fn Simulation.issue_one(edit self, site: Site, wanted: Kind) -> Event? {
+  // The planner's rules: a patient is treated by the table and the reserves, the event records what
+  // the bank did, and they only go without if nothing is left for them.
+  claim if result is some(event) { treats_by_rule(event, @bank, @policy) }
+  claim if result is some(event) { is_step([event], old @bank, @bank) }
   spec has_exact = shelf_size(old @bank, site, wanted) > 0
   claim if result is none {
     identical(@bank, old @bank) and not has_exact and has_nothing_for(@bank, @policy, site, wanted)
   }
 
-  claim if result is some(event) { is_step([event], old @bank, @bank) }
-  claim if result is some(event) { treats_by_rule(event, @bank, @policy) }
+  // The rest only serve the proof of `issue`, which needs to know which shelf the unit left, and
+  // that the day's earlier events still keep the rules.
   claim if result is some(event) {
     event is :issued(at, needed, given)
       and (at, needed) == (site, wanted)
