@@ -1,11 +1,91 @@
 # Blood Shelf Life Planner
 
-`bloodplan` simulates dated blood units moving between a center and its hospitals. You describe your network and some policies for stocking, substitution, returns and urgent supply. It runs each policy on the same seeded days, and compares shortages, expired units, shipments and use of the scarcest types.
+`bloodplan` helps a blood bank decide how to supply its hospitals. A remote hospital uses little blood but must never be without it, and the more that it stocks, the more may expire there.
 
-## Running it
+You describe your center, your hospitals and some policies for stocking, substitution, returns and urgent supply. The program follows every unit through the same random days under each policy. It then compares their shortages, expired units, shipments and use of the scarcest types.
+
+## A first comparison
+
+Build the program with the Stet toolchain:
 
 ```
 stet release -o out/bloodplan
+```
+
+A *scenario* is one JSON file. This one, [examples/small.json](examples/small.json), has a busy city hospital, and a northern one whose road closes for three weeks in January. Both policies stock five days of demand, but "lean" keeps at least 2 units of each type at each hospital, and "deep" keeps at least 8.
+
+```json
+{
+  "start": "2027-07-01",
+  "days": 365,
+  "products": [
+    {"name": "red cells", "shelf_life_days": 42, "scarce": ["O-"], "types": [
+      {"name": "O+", "collected_per_day": 3, "patient_share": 85, "accepts": ["O-"]},
+      {"name": "O-", "collected_per_day": 0.7, "patient_share": 15}
+    ]}
+  ],
+  "hospitals": [
+    {"name": "City", "shipping_days": 0, "demand": [
+      {"product": "red cells", "patients_per_day": 3}
+    ]},
+    {"name": "North", "shipping_days": 2, "demand": [
+      {"product": "red cells", "patients_per_day": 0.15, "units_per_patient": 2}
+    ]}
+  ],
+  "closures": [{"hospitals": ["North"], "season": {"from": "01-10", "to": "01-31"}}],
+  "policies": [
+    {"name": "lean", "stock": [{"days_of_demand": 5, "units": 2}]},
+    {"name": "deep", "stock": [{"days_of_demand": 5, "units": 8}]}
+  ]
+}
+```
+
+This command plays that year 20 times under each policy, and prints the means:
+
+```
+out/bloodplan compare examples/small.json
+```
+```
+2027-07-01 to 2028-06-29, after 365 days of warm-up. Means of 20 runs, with seeds 1 to 20.
+Scarce types: red cells O-.
+
+                           lean    deep
+Units needed             1209.9  1209.9
+Units short                10.0     2.4
+  in the worst run           24      11
+Patients short              5.6     1.9
+Hospital days uncovered    39.5     4.8
+Units expired             137.1   143.7
+  at the center             0.1     0.0
+Shipments                 478.0   497.8
+Units returned              0.0     0.0
+Substitutes issued         14.7     1.9
+Scarce units issued       190.3   178.5
+  as substitutes           14.7     1.9
+Scarce units expired       68.6    80.5
+
+On hand at the start      121.4    91.2
++ collected              1341.5  1341.5
+- issued                 1199.9  1207.6
+- discarded               137.1   143.7
+= stocked at the end      124.8    80.2
+  and traveling             1.1     1.2
+```
+
+So the deeper shelves cut the shortage from 10.0 units a year to 2.4. The numbers in all the examples are invented, and their substitution tables aren't clinical advice.
+
+### Reading the results
+
+- **A run** is one play of the scenario, and its *seed* picks the donations, patients and closures. It begins with empty shelves, so it first plays a *warm-up* that isn't counted.
+- **Hospital days uncovered** counts the days on which a hospital had nothing to give one of the types in its demand, whether or not such a patient came. That's judged after the day's deliveries and before its patients, and leaves out a type whose rate there is 0. It shows the risk at a hospital too small to have many shortages.
+- **A shipment** is all that leaves one site for another on one day, including returns. Ordinary, rushed and flown units are separate shipments.
+- If much more is stocked at the end than was on hand at the start, a surplus was still building up and expiry is understated. Lengthen `warm_up_days`.
+
+### A larger example, and other reports
+
+[examples/manitoba.json](examples/manitoba.json) compares five policies across a province.
+
+```
 out/bloodplan compare examples/manitoba.json
 ```
 ```
@@ -35,11 +115,7 @@ On hand at the start      1186.9   1145.9   1149.9   1174.6   1176.8
   and traveling              6.6      7.1      7.2      9.0     27.9
 ```
 
-The example's numbers are invented, and its substitution table isn't clinical advice.
-
-- **Hospital days uncovered** counts the days on which a hospital had nothing to give one of the types in its demand, whether or not such a patient came. That's judged after the day's deliveries and before its patients, and leaves out a type whose rate there is 0. It shows the risk at a hospital too small to have many shortages.
-- **A shipment** is all that leaves one site for another on one day, including returns. Ordinary, rushed and flown units are separate shipments.
-- If much more is stocked at the end than was on hand at the start, a surplus was still building up and expiry is understated. Lengthen `warm_up_days`.
+These commands show more detail.
 
 | Command | What it prints |
 |-|-|
@@ -50,43 +126,111 @@ The example's numbers are invented, and its substitution table isn't clinical ad
 
 Seeds go from 0 to 4294967295, and a comparison whose last seed would be above that is refused.
 
-It exits with 2 for a mistake in the command or the scenario, and with 3 if its output couldn't be written. The example takes about a second. A national network, with 300 hospitals and 800,000 units a year, takes about 2 seconds of one core for each run, or 3 with a floor and six urgent sources for every shelf. The time grows with the number of sources, to about 20 seconds if every hospital lists all the others.
+The program exits with 2 for a mistake in the command or the scenario, and with 3 if its output couldn't be written. The Manitoba example takes about a second. A national network, with 300 hospitals and 800,000 units a year, takes about 2 seconds of one core for each run, or 3 with a floor and six urgent sources for every shelf. The time grows with the number of sources, to about 20 seconds if every hospital lists all the others.
 
 ## Writing a scenario
 
-Start from [examples/manitoba.json](examples/manitoba.json). A field that's shown here with `=` or `?` may be left out, and an unknown field is refused.
+Start from one of the examples. A field is required unless it's described as optional or has a default, and an unknown field is refused. Rates are means, and each day's count is drawn from a Poisson distribution.
 
-| Part | Fields |
+| Field of the file | Meaning |
 |-|-|
-| The file | `start` (a date), `days`, `products`, `hospitals`, `policies`, `closures` = none, and `warm_up_days` = 365, or the longest shelf life if that's more. The warm-up begins with empty shelves, ends at `start`, and isn't counted. |
-| A product | `name`, `shelf_life_days`, `types`, and `scarce`, a list of its types. By default, that takes those with the least collected for what's needed, and of those, keeps the ones with the lowest `collected_per_day`. It considers only types that are both collected and needed, so there may be none. |
-| A type | `name`, `collected_per_day`, `patient_share` = 0, and `accepts` = none. `accepts` is your table: the other types that a patient of this type may be given. Nothing is built in or inferred. |
-| A hospital | `name`, `shipping_days` from the center, and a list of `demand`. |
-| A demand | `product`, `patients_per_day`, `units_per_patient` = 1, and `type`?. Without a type, patients are divided in proportion to `patient_share`. |
-| A closure | `hospitals`, `season` = all year, `chance_per_day` = 1, and `days` = 1. On each day in season when this closure isn't already under way, the road closes by that chance, for that many days. So with just a season, it's closed throughout. One with a chance of 1 is refused if `days` is above 1 but fewer than its season has, since it would begin again. That counts 02-29, and no season as 366 days. |
-| A season | `from` and `to`, such as `"12-01"` and `"03-31"`, both included, every year. |
-| A policy | `name`, and lists of rules: `stock`, `reserve`?, `returns`?, `schedule`? and `urgent`?. |
-| An urgent rule's source | `from` (a hospital or `"center"`), `shipping_days`, `by_air` = false, and `keep` = 0. |
+| `start` | The first date that's counted. |
+| `days` | How many days are counted. |
+| `warm_up_days` | How many days are played before `start`. The default is 365, or the longest shelf life if that's more. |
+| `products`, `hospitals`, `policies` | Lists of the parts that are described below. |
+| `closures` | An optional list of road closures. |
 
-Rates are means, and each day's count is drawn from a Poisson distribution.
+### Products and types
 
-### Policy rules
+A product has a `name`, a `shelf_life_days` and a list of `types`.
 
-A `stock`, `reserve`, `returns` or `urgent` rule can be limited by `hospitals`, `product` and `types`, and otherwise covers them all. Where rules of one sort overlap, the last one replaces the others entirely, even in the fields that it leaves out.
-
-| Rule | What it does |
+| Field of a type | Meaning |
 |-|-|
-| `stock` | Keeps each shelf, which is one type at one hospital, at the larger of `units` = 0 and `days_of_demand` = 0, rounded up. With `season`?, it only applies to what's sent then, so begin it in time to get ahead of a closure. Only units that will have `min_days_left`? when a shipment arrives count toward the level. By default they have to last until the next truck: it's the days from today to the hospital's next scheduled weekday, less one. That's 0 for daily trucks and 6 for weekly ones, and with Mondays and Thursdays it's 2 on Monday and 3 on Thursday. `send` is `"oldest"` or `"freshest"`, and by default is freshest only for a shelf that makes returns. A shelf with no rule isn't stocked. |
-| `reserve` | Holds each shelf, or only its freshest `last_units`?, for patients of its own type. A unit with `until_days_left`? or fewer is never held. `"reserve": [{}]` turns substitution off. With no rule, the whole table is used. See [Holding the last few units](#holding-the-last-few-units). |
-| `returns` | Sends units with `days_left` or fewer `to` another hospital, as long as the shelf keeps the larger of that day's level and its floor. The center doesn't count units that old toward the level, so it sends fresher ones to relieve them. The trip takes `shipping_days` = the two hospitals' shipping days together. A rule without `hospitals` also replaces earlier ones at the hospital that it sends to, where the shelves that it covers then have no return rule. The rules that are left may form a chain, but are refused if they lead any one type in a circle. |
-| `schedule` | Ships to `hospitals` = all, and sends their returns, only on `weekdays`, such as `["mon", "thu"]`. With no rule, that's every day. A trip that a closure stops is made as soon as the roads at both ends are open. |
-| `urgent` | Brings a shelf up to its `floor`, in units, on any day. They come from `sources` = none, in order of preference. A floor of 0 asks for nothing, and any other needs a source. See [Urgent supply](#urgent-supply). |
+| `name` | Its name, such as `"O-"`. |
+| `collected_per_day` | How many units the center collects. |
+| `patient_share` | Its share of the patients in any demand that names no type. The default is 0. |
+| `accepts` | The other types that a patient of this type may be given. The default is none. |
 
-Each day, expired units are discarded, donations come in, shipments arrive, returns leave, urgent units leave, the center restocks, and then patients are treated. A shipment of 0 days is in time for them.
+The `accepts` lists are your compatibility table. Nothing is built in or inferred.
 
-Each hospital has one road, and the center is never closed. A unit only leaves on a day when the roads at both ends are open. Once it's due, it waits for as long as the road at the far end is closed, and may expire there. No other closure delays it: neither one that's over by the day it's due, nor one at the hospital that it has left. A flight ignores closures, leaving and arriving. [NOTES.md](NOTES.md) has the finer rules.
+A product may also list its `scarce` types, whose use is reported. By default, the program takes the types with the least collected for what's needed, and of those, keeps the ones with the lowest `collected_per_day`. It considers only types that are both collected and needed, so there may be none.
+
+### Hospitals and demand
+
+A hospital has a `name`, its `shipping_days` from the center, and a `demand` list. Its stock of one type is called a *shelf*.
+
+| Field of a demand | Meaning |
+|-|-|
+| `product` | The product that these patients need. |
+| `patients_per_day` | How many of them come. |
+| `units_per_patient` | How many units each one needs. The default is 1. |
+| `type` | Their type. By default, they're divided among the types in proportion to `patient_share`. |
+
+### Closures and seasons
+
+A season has a `from` and a `to`, such as `"12-01"` and `"03-31"`. It includes both days, and comes every year.
+
+| Field of a closure | Meaning |
+|-|-|
+| `hospitals` | The hospitals whose roads it closes. |
+| `season` | When it can begin. The default is all year. |
+| `chance_per_day` | The chance that it begins, on each day in season when it isn't already under way. The default is 1. |
+| `days` | How long it lasts. The default is 1. |
+
+So a closure with just a season closes the road throughout that season. One with a chance of 1 is refused if `days` is above 1 but fewer than its season has, since it would begin again. That count includes 02-29, and takes a closure with no season to have 366 days.
+
+Each hospital has one road, and the center is never closed. A unit only leaves on a day when the roads at both ends are open. Once it's due, it waits for as long as the road at the far end is closed, and may expire there. No other closure delays it: neither one that's over by the day it's due, nor one at the hospital that it has left. A flight ignores closures, leaving and arriving.
+
+## Writing a policy
+
+A policy has a `name` and a list of `stock` rules. It may also have lists of `schedule`, `reserve`, `returns` and `urgent` rules.
+
+A `stock`, `reserve`, `returns` or `urgent` rule covers every shelf, unless you limit it with `hospitals`, `product` or `types`. Where rules of one sort overlap, the last one replaces the others entirely, even in the fields that it leaves out.
+
+Each day, expired units are discarded, donations come in, shipments arrive, returns leave, urgent units leave, the center restocks, and then patients are treated. A shipment of 0 days is in time for them. [NOTES.md](NOTES.md) has the finer rules.
+
+### Stocking the shelves
+
+A `stock` rule sets the *level* that the center keeps a shelf at. A shelf with no rule isn't stocked.
+
+| Field | Meaning |
+|-|-|
+| `units` | The level in units. The default is 0. |
+| `days_of_demand` | The level in days of the shelf's demand. The default is 0. |
+| `season` | When the rule applies. The default is all year. |
+| `min_days_left` | How fresh a unit has to be to count toward the level. The default is given below. |
+| `send` | Whether the center sends its `"oldest"` or its `"freshest"` units. The default is the oldest, unless the shelf makes returns. |
+
+The level is the larger of `units` and `days_of_demand`, rounded up. A rule with a season only applies to what's sent then, so begin it in time to get ahead of a closure.
+
+Only units that will have `min_days_left` when a shipment arrives count toward the level. By default they have to last until the next truck, so it's the days from today to the hospital's next scheduled weekday, less one. That's 0 for daily trucks and 6 for weekly ones. With Mondays and Thursdays, it's 2 on Monday and 3 on Thursday.
+
+### Scheduling the trucks
+
+A `schedule` rule ships to its `hospitals`, and sends their returns, only on its `weekdays`, such as `["mon", "thu"]`. It covers every hospital by default. A hospital with no rule has a truck every day. A trip that a closure stops is made as soon as the roads at both ends are open.
+
+### Returning older units
+
+A `returns` rule sends aging units to another hospital that's likelier to use them.
+
+| Field | Meaning |
+|-|-|
+| `to` | The hospital that takes them. |
+| `days_left` | A unit goes once it has this many days left, or fewer. |
+| `shipping_days` | How long the trip takes. The default is the two hospitals' shipping days together. |
+
+Units only go as long as the shelf keeps the larger of that day's level and its [floor](#urgent-supply). The center doesn't count units that old toward the level, so it sends fresher ones to relieve them.
+
+A rule without `hospitals` also replaces earlier ones at the hospital that it sends to, where the shelves that it covers then have no return rule. The rules that are left may form a chain, but are refused if they lead any one type in a circle.
 
 ### Holding the last few units
+
+A `reserve` rule *holds* units for patients of their own type, so that they aren't used as substitutes. With no rule, the whole table is used, and `"reserve": [{}]` turns substitution off.
+
+| Field | Meaning |
+|-|-|
+| `last_units` | How many of the shelf's freshest units are held. The default is the whole shelf. |
+| `until_days_left` | A unit with this many days left, or fewer, is never held. This is optional. |
 
 This keeps each hospital's last two units of O- for O- patients, and lets the rest be used as substitutes. Winnipeg is exempt, since a `last_units` of 0 holds nothing.
 
@@ -102,6 +246,15 @@ This keeps each hospital's last two units of O- for O- patients, and lets the re
 - Held units count toward the level and the floor, and can be returned or lent. But test 5 below refuses a loan that would leave a type of patient with only units that are held for another. Say that Thompson has 3 units of O- with a `last_units` of 2, and nothing else for its O+ patients. Lending one would leave them nothing, so it's refused. With only 2 units it already has nothing for them, and so it may lend.
 
 ### Urgent supply
+
+An `urgent` rule brings a shelf up to its `floor`, in units, on any day. The units come from its list of `sources`, in order of preference. A floor of 0 asks for nothing and may leave the sources out, but any other floor needs one.
+
+| Field of a source | Meaning |
+|-|-|
+| `from` | A hospital, or `"center"`. |
+| `shipping_days` | How long the trip takes. |
+| `by_air` | Whether the units are flown. The default is false. |
+| `keep` | How many units the source's shelf has to be left with. The default is 0. |
 
 [examples/urgent.json](examples/urgent.json) weighs urgent trips against deeper shelves, for two hospitals that get one truck a week. They stock 3 units of each type under "lean", and 8 under "deep". "urgent" is "lean" with this rule, by which a shelf that's below 2 borrows from Thompson, or else has blood flown in:
 
@@ -171,6 +324,12 @@ In a trace, an urgent unit leaves as `rushed` (by road) or `flown`, in place of 
 
 ## What's proved, and what's tested
 
+The rules that protect a patient are proved, which means that the compiler has checked them for every possible day under every policy. No unit is issued after its expiry, against the table, or while it's held for another type. A patient gets their own type before a substitute, and the unit that expires first, and only goes short if the hospital has nothing that they may have. No unit is lost or counted twice, and only a flight passes a closed road.
+
+The work on either side of that is only tested, on examples and on generated networks. That includes reading your file, drawing the random days, deciding how much the center sends, and adding up the reports. Nothing checks that your rates are realistic, or that your table is clinically right.
+
+### What's proved
+
 Here a unit is *allowed* for a patient if it's their own type, or if the table accepts it and their hospital's reserves don't hold it.
 
 Proved of every unit, whatever moves it (src/bank.stet):
@@ -192,7 +351,7 @@ Proved of a whole day, for any network, policy, donations, patients and closures
 - Only a closed road at the far end makes a unit late, and a flight is never late.
 
 Proved of one step of the day:
-- The days to a hospital's next truck are counted to the first later weekday on its schedule (`days_to_next`). Working out today's weekday, and the default `min_days_left` from that count, is only tested.
+- The days to a hospital's next truck are counted to the first later weekday on its schedule (`days_to_next`). Finding that schedule, telling each day's weekday, and working out the default `min_days_left` from the count are only tested.
 - A unit is only returned as a rule of the policy says. A return leaves the shelf that day's level and its floor, in units that will outlast the trip (`send_back`).
 - On its turn for an urgent unit, a hospital gets the freshest at its first source that passes [the five tests](#urgent-supply), and gets nothing only if none does (`take_turn`). So no urgent unit goes to a shelf that has its floor, as test 3 counts it. That count leaves out some units, such as those behind a closed road.
 - A loan leaves the lender the `keep` that the borrower's rule gives for that source (`send_freshest`).
@@ -202,7 +361,9 @@ Proved of one step of the day:
 Proved of the command line:
 - A comparison's seeds count up from `--seed`, one for each run, and each is one that `trace` takes (`Compare.seeds`). That `trace` then plays the same run is only tested.
 
-Only tested:
+### What's only tested
+
+These are tested, and not proved:
 - That the table and the rules above are the ones that you wrote. The proofs don't cover reading the file or setting up a run from it: matching names, choosing among rules that overlap, and working out shelf lives, levels, reserves, floors, sources and shipping times.
 - That returns alone never bring a unit back to a hospital that it has left. Circles are looked for as each policy is read, and a test follows every unit through generated rules that overlap (src/return_rules.tests).
 - Which level is in season, which roads are closed on a day, and which closures are refused.
@@ -214,6 +375,6 @@ Only tested:
 - The order of the turns for urgent units, and that they go on until a whole round sends nothing.
 - The trace, the tables and the CSV. That includes adding up the events, leaving out the warm-up, and counting the patients who went short.
 
-The tests generate networks of up to four hospitals, in which each shelf has its own demand, seasonal levels, reserves, return rule and urgent rule. They check every event of 30 days against the rules (src/audit.tests), and against a plain model (src/model.tests). A script works out one run's CSV and tables again from each example's trace, and checks that both examples print what's shown here. Another checks that a run isn't much slower with a year's stock on the shelves than with five days'. With plenty of blood, a generated test checks that only patients take a shelf below its level between trucks, and a script that Brandon is almost never short under "weekly".
+The tests generate networks of up to four hospitals, in which each shelf has its own demand, seasonal levels, reserves, return rule and urgent rule. They check every event of 30 days against the rules (src/audit.tests), and against a plain model (src/model.tests). A script works out one run's CSV and tables again from each example's trace, and checks that all three examples print what's shown here. Another checks that a run isn't much slower with a year's stock on the shelves than with five days'. With plenty of blood, a generated test checks that only patients take a shelf below its level between trucks, and a script that Brandon is almost never short under "weekly".
 
 The proofs don't rule out a crash, or a run that never ends. Indexes and arithmetic that aren't proved safe are checked as the program runs.

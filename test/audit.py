@@ -1,7 +1,7 @@
 #!/usr/bin/env python3
 """Checks the built program's trace of an example against the scenario file itself, and works out
 the comparison's CSV and tables again from that trace. It also checks that README.md shows what the
-example prints."""
+example prints, and the whole of the small one."""
 import csv
 import json
 import os
@@ -14,7 +14,7 @@ from pathlib import Path
 
 ROOT = Path(__file__).resolve().parent.parent
 if len(sys.argv) == 1:
-    for name in ("manitoba.json", "urgent.json"):
+    for name in ("small.json", "manitoba.json", "urgent.json"):
         subprocess.run([sys.executable, __file__, name], check=True)
     sys.exit()
 
@@ -177,4 +177,7 @@ for (header, *rows), size in (by_site, len(scenario["hospitals"]) + 1), (by_type
 
 printed = subprocess.check_output([os.environ["PROGRAM"], "compare", EXAMPLE], text=True)
 shown = f"compare examples/{EXAMPLE.name}\n```\n```\n{printed}```"
-assert shown in (ROOT / "README.md").read_text(), printed
+readme = (ROOT / "README.md").read_text()
+assert shown in readme, printed
+if EXAMPLE.name == "small.json":
+    assert f"```json\n{EXAMPLE.read_text()}```" in readme, "README.md shows a different scenario"
