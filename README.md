@@ -324,7 +324,7 @@ In a trace, an urgent unit leaves as `rushed` (by road) or `flown`, in place of 
 
 ## What's proved, and what's tested
 
-The rules that protect a patient are proved, which means that the compiler has checked them for every possible day under every policy. No unit is issued after its expiry, against the table, or while it's held for another type. A patient gets their own type before a substitute, and the unit that expires first, and only goes short if the hospital has nothing that they may have. No unit is lost or counted twice, and only a flight passes a closed road.
+The rules that protect a patient are proved, which means that the compiler has checked them for every possible day under every policy. No unit is issued after its expiry, against the table, or while it's held for another type. A patient gets their own type before a substitute, and the unit that expires first, and only goes short if the hospital has nothing that they may have. No unit goes missing or is in two places at once, and only a flight passes a closed road.
 
 The work on either side of that is only tested, on examples and on generated networks. That includes reading your file, drawing the random days, deciding how much the center sends, and adding up the reports. Nothing checks that your rates are realistic, or that your table is clinically right.
 
